@@ -1,0 +1,3 @@
+# riverflow
+
+Turns revised river gauge readings into daily flows.

@@ -1,0 +1,36 @@
+// Sample data that several modules' tests share.
+import json
+import time
+import ./rating { Rating }
+
+// Reads a time in 2026, such as "03-01T07:00", on the stations' clock.
+pub fn at(local_time: Str) -> Moment {
+  time.parse("2026-{local_time}:00-04:00") else panic("{local_time} isn't a time")
+}
+
+// The gauge is moved 2 m down at noon on March 10. The riverbed shifts on March 20, and flows
+// double. No table covers April.
+pub const sample_rating_json = `
+  {
+    "zeros": [
+      {"from": "2026-03-10T12:00:00-04:00", "elevation": 8},
+      {"from": "2026-01-01T00:00:00-04:00", "until": "2026-03-10T12:00:00-04:00", "elevation": 10}
+    ],
+    "tables": [
+      {
+        "from": "2025-01-01T00:00:00-04:00", "until": "2026-03-20T00:00:00-04:00",
+        "points": [
+          {"height": 10, "flow": 0}, {"height": 20, "flow": 1000}, {"height": 23, "flow": 2000}
+        ]
+      },
+      {
+        "from": "2026-03-20T00:00:00-04:00", "until": "2026-04-01T00:00:00-04:00",
+        "points": [{"height": 10, "flow": 0}, {"height": 20, "flow": 2000}]
+      }
+    ]
+  }
+  `
+
+pub fn sample_rating() -> Rating {
+  json.try_decode<Rating>(sample_rating_json) else panic("the sample is valid")
+}

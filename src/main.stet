@@ -1,0 +1,3 @@
+// Turns river gauge readings into daily flows.
+
+fn main() {}

@@ -1,0 +1,142 @@
+// A station's gauge zeros and rating tables, and how they turn one level into a flow.
+import json { Json }
+
+pub type Meters = Decimal(3)
+pub type CubicMetersPerSecond = Decimal(3)
+
+// These two ranges are far wider than any river's. They keep the arithmetic exact.
+pub type Elevation = Meters where -10_000 <= it <= 10_000
+pub type Flow = CubicMetersPerSecond where 0 <= it <= 10_000_000
+
+// Where the gauge's 0 mark stood, above the station's datum. Moving the gauge starts a new one.
+pub data Zero { from: Moment, until: Moment? = none, elevation: Elevation }
+  where is_before(from, until), "must begin before it ends"
+
+// A height is above the station's datum, so a table still holds after the gauge is moved.
+pub data Point { height: Elevation, flow: Flow }
+
+pub type Points = List<Point>
+  where it.size >= 2, "needs at least two points",
+    every i in 1..it.size { it[i - 1].height < it[i].height }, "heights must rise",
+    every i in 1..it.size { it[i - 1].flow <= it[i].flow }, "flows can't fall"
+
+pub data Table { from: Moment, until: Moment? = none, points: Points }
+  where is_before(from, until), "must begin before it ends"
+
+// These lists may be in any order, and may leave gaps.
+pub type Zeros = List<Zero>
+  where every i in 0..it.size {
+    every j in 0..i {
+      not overlap(it[i].from, it[i].until, it[j].from, it[j].until)
+    }
+  }, "two gauge zeros overlap in time"
+
+pub type Tables = List<Table>
+  where every i in 0..it.size {
+    every j in 0..i {
+      not overlap(it[i].from, it[i].until, it[j].from, it[j].until)
+    }
+  }, "two tables overlap in time"
+
+pub data Rating { zeros: Zeros, tables: Tables }
+pub Rating is Json
+
+// Why a reading has no flow.
+pub type Flag = above_table | below_table | no_zero | no_table
+
+pub type Conversion = flow(Flow) | flagged(Flag)
+
+fn is_before(time: Moment, until: Moment?) -> Bool {
+  if until is some(end) { time < end } else { true }
+}
+
+fn overlap(from: Moment, until: Moment?, other_from: Moment, other_until: Moment?) -> Bool {
+  is_before(from, other_until) and is_before(other_from, until)
+}
+
+pub spec fn is_in_force(from: Moment, until: Moment?, time: Moment) -> Bool {
+  from <= time and if until is some(end) { time < end }
+}
+
+pub fn Rating.empty() -> Rating { Rating { zeros: [], tables: [] } }
+
+fn Rating.zero_at(self, time: Moment) -> Elevation? {
+  @zeros.first_where(zero => zero.from <= time and is_before(time, zero.until))?.elevation
+}
+
+fn Rating.points_at(self, time: Moment) -> read Points? {
+  @tables.first_where(table => table.from <= time and is_before(time, table.until))?.points
+}
+
+// Converts a level that was read on the gauge at this time. The level may be anything, since a
+// broken sensor can send anything.
+pub fn Rating.convert(self, time: Moment, level: Meters) -> Conversion {
+  // The zero and the table that were in force decide the answer.
+  claim every zero in @zeros {
+    every table in @tables {
+      if is_in_force(zero.from, zero.until, time) and is_in_force(table.from, table.until, time) {
+        is_read_from(table.points, zero.elevation.units + level.units, result)
+      }
+    }
+  }
+
+  // No other zero or table ever stands in for a missing one.
+  claim if not any zero in @zeros { is_in_force(zero.from, zero.until, time) } {
+    result is :flagged(:no_zero)
+  }
+
+  claim if not any table in @tables { is_in_force(table.from, table.until, time) } {
+    result is :flagged(:no_zero | :no_table)
+  }
+
+  zero = @zero_at(time) else return :flagged(:no_zero)
+  points = @points_at(time) else return :flagged(:no_table)
+  look_up(points, zero, level)
+}
+
+// Whether this is what a table gives for a height, in millimeters.
+pub spec fn is_read_from(points: [Point], height: Int, conversion: Conversion) -> Bool {
+  match conversion {
+    :flow(flow) => any i in 1..points.size { is_on_line(points[i - 1], points[i], height, flow) }
+    :flagged(:above_table) => points.size > 0 and height > points[points.size - 1].height.units
+    :flagged(:below_table) => points.size > 0 and height < points[0].height.units
+    :flagged(:no_zero | :no_table) => false
+  }
+}
+
+// Whether the height is between two points, and the flow is on the line that joins them, to the
+// nearest liter a second.
+pub spec fn is_on_line(low: Point, high: Point, height: Int, flow: Flow) -> Bool {
+  rise = high.height.units - low.height.units
+  error = (flow.units - low.flow.units) * rise
+    - (high.flow.units - low.flow.units) * (height - low.height.units)
+  low.height.units <= height <= high.height.units and -rise < 2 * error <= rise
+}
+
+fn look_up(points: Points, zero: Elevation, level: Meters) -> Conversion {
+  claim is_read_from(points, zero.units + level.units, result)
+
+  // A table is never stretched: a height that gets a flow is within it.
+  claim (result is :flow(_))
+    == (points[0].height.units <= zero.units + level.units <= points[points.size - 1].height.units)
+
+  // The zero is subtracted from the table, since adding it to a wild level could overflow.
+  if level < points[0].height - zero { return :flagged(:below_table) }
+  for i in 1..points.size {
+    if level <= points[i].height - zero {
+      return :flow(interpolate(points[i - 1], points[i], zero + level))
+    }
+  }
+
+  :flagged(:above_table)
+}
+
+fn interpolate(low: Point, high: Point, height: Meters) -> Flow {
+  require low.height <= height <= high.height and low.height < high.height and low.flow <= high.flow
+  claim is_on_line(low, high, height.units, result)
+  claim low.flow <= result <= high.flow
+
+  rise = (high.height - low.height).units
+  gain = (high.flow - low.flow).units * (height - low.height).units
+  low.flow + CubicMetersPerSecond.units((2 * gain + rise) / (2 * rise))
+}
