@@ -1,0 +1,23 @@
+// Which day a moment belongs to. Days run from midnight to midnight in Amazon Time.
+import time { Date }
+
+const utc_offset: Duration = -4h
+
+pub type SinceMidnight = Duration where 0s <= it < 24h
+
+pub data LocalTime { date: Date, since_midnight: SinceMidnight }
+
+pub fn moment(date: Date, since_midnight: SinceMidnight) -> Moment {
+  Moment.epoch() + 24h * date.day_number() + since_midnight - utc_offset
+}
+
+// Returns none if the day is outside the years 0 to 9999.
+pub fn local_time(instant: Moment) -> LocalTime? {
+  // Filing a reading under its day doesn't change when it was taken.
+  claim if result is some(local) { moment(local.date, local.since_midnight) == instant }
+
+  since_epoch = instant - Moment.epoch() + utc_offset
+  days = since_epoch.micros().floor_div(24h.micros())
+  date = Date.from_day_number(try time.DayNumber.of(days))
+  LocalTime { date, since_midnight: since_epoch - 24h * days }
+}
