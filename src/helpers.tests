@@ -34,3 +34,5 @@ pub const sample_rating_json = `
 pub fn sample_rating() -> Rating {
   json.try_decode<Rating>(sample_rating_json) else panic("the sample is valid")
 }
+
+pub fn march(day: Int) -> time.Date { time.Date.of(2026, 3, day) else panic("no March {day}") }

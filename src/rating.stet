@@ -80,6 +80,8 @@ pub fn Rating.convert(self, time: Moment, level: Meters) -> Conversion {
     }
   }
 
+  claim if is_beyond_table(self, time, level) { result is :flagged(:above_table | :below_table) }
+
   // No other zero or table ever stands in for a missing one.
   claim if not any zero in @zeros { is_in_force(zero.from, zero.until, time) } {
     result is :flagged(:no_zero)
@@ -92,6 +94,18 @@ pub fn Rating.convert(self, time: Moment, level: Meters) -> Conversion {
   zero = @zero_at(time) else return :flagged(:no_zero)
   points = @points_at(time) else return :flagged(:no_table)
   look_up(points, zero, level)
+}
+
+pub spec fn is_beyond_table(rating: Rating, time: Moment, level: Meters) -> Bool {
+  any zero in rating.zeros {
+    any table in rating.tables {
+      height = zero.elevation.units + level.units
+      is_in_force(zero.from, zero.until, time)
+        and is_in_force(table.from, table.until, time)
+        and (table.points.all(point => point.height.units < height)
+          or table.points.all(point => point.height.units > height))
+    }
+  }
 }
 
 // Whether this is what a table gives for a height, in millimeters.
