@@ -68,6 +68,11 @@ fn Rating.points_at(self, time: Moment) -> read Points? {
   @tables.first_where(table => table.from <= time and is_before(time, table.until))?.points
 }
 
+// Whether both ratings have the same zero and the same table in force at this time.
+pub fn Rating.agrees_with(self, other: Rating, time: Moment) -> Bool {
+  @zero_at(time) == other.zero_at(time) and @points_at(time) == other.points_at(time)
+}
+
 // Converts a level that was read on the gauge at this time. The level may be anything, since a
 // broken sensor can send anything.
 pub fn Rating.convert(self, time: Moment, level: Meters) -> Conversion {

@@ -1,0 +1,104 @@
+// One station's days. Each keeps its row until a correction makes it stale.
+import time { Date }
+import ./calendar { LocalTime }
+import ./daily { Row }
+import ./rating { Meters, Rating }
+import ./readings { Reading, Readings, Source, is_revision }
+
+// `row` is none while the day is waiting to be recomputed.
+pub data Day { readings: Readings, row: Row? }
+
+// This isn't a plain claim on the type, since loading a station would then recompute every row.
+pub type Station { pub readonly rating: Rating, pub readonly days: Map<Date, Day> }
+  claim every method {
+    if (old self).is_sound() { @is_sound() }
+  }
+
+// Whether every row that's kept is the one that would be worked out from scratch.
+pub spec fn Station.is_sound(self) -> Bool {
+  every date, day in @days {
+    day.row is none or day.row == daily.row(date, day.readings.list, @rating)
+  }
+}
+
+pub spec fn Station.readings_on(self, date: Date) -> [Reading] {
+  if @days.get(date) is some(day) { day.readings.list } else { [] }
+}
+
+pub spec fn Station.row_on(self, date: Date) -> Row? { @days.get(date)?.row }
+
+pub fn Station.new() -> Station {
+  claim result.is_sound() and result.days.is_empty()
+
+  Station { rating: Rating.empty(), days: Map() }
+}
+
+// Adds or corrects a reading, or withdraws it if there's no level.
+pub fn Station.set_reading(edit self, when: LocalTime, source: Source, level: Meters?) {
+  claim is_revision(
+    (old self).readings_on(when.date),
+    @readings_on(when.date),
+    when.since_midnight,
+    source,
+    level,
+  )
+
+  // No other day is touched, and a change that changes nothing doesn't make its own day stale.
+  claim every date: Date {
+    date == when.date or @days.get(date) == (old self).days.get(date)
+  }
+
+  claim if @readings_on(when.date) == (old self).readings_on(when.date) {
+    @row_on(when.date) == (old self).row_on(when.date)
+  }
+
+  claim @rating == old @rating
+
+  edit day = @days.get_or_insert(when.date, Day { readings: Readings.empty(), row: none })
+  if day.readings.set(when.since_midnight, source, level) { day.row = none }
+}
+
+pub fn Station.set_rating(edit self, rating: Rating) {
+  claim @rating == rating
+  claim every date: Date { @readings_on(date) == (old self).readings_on(date) }
+
+  // A day keeps its row unless one of its readings falls under another zero or table.
+  claim every date, day in (old self).days {
+    if not is_affected(date, day.readings.list, old @rating, rating) { @row_on(date) == day.row }
+  }
+
+  if rating == @rating { return }
+  for date, edit day in @days {
+    if is_affected(date, day.readings.list, @rating, rating) { day.row = none }
+  }
+
+  @rating = rating
+}
+
+fn is_affected(date: Date, list: [Reading], before: Rating, after: Rating) -> Bool {
+  claim if not result {
+    daily.row(date, list, before) == daily.row(date, list, after)
+  }
+
+  list.any(reading => not before.agrees_with(after, calendar.moment(date, reading.time)))
+}
+
+// Recomputes the stale days, drops those with no readings left, and returns how many it recomputed.
+pub fn Station.refresh(edit self) -> Size {
+  claim if (old self).is_sound() {
+    every date: Date {
+      @row_on(date) == daily.row(date, @readings_on(date), @rating)
+    }
+  }
+
+  claim every date: Date { @readings_on(date) == (old self).readings_on(date) }
+  claim @rating == old @rating
+
+  @days.retain((_, day) => not day.readings.list.is_empty())
+  stale = @days.count((_, day) => day.row is none)
+  for date, edit day in @days {
+    if day.row is none { day.row = daily.row(date, day.readings.list, @rating) }
+  }
+
+  stale
+}
