@@ -16,8 +16,17 @@ pub type Station { pub readonly rating: Rating, pub readonly days: Map<Date, Day
 
 // Whether every row that's kept is the one that would be worked out from scratch.
 pub spec fn Station.is_sound(self) -> Bool {
+  opaque
   every date, day in @days {
     day.row is none or day.row == daily.row(date, day.readings.list, @rating)
+  }
+}
+
+// Whether every day has the row that this rating gives it.
+pub spec fn Station.is_settled_with(self, rating: Rating) -> Bool {
+  opaque
+  every date, day in @days {
+    day.row is not none and day.row == daily.row(date, day.readings.list, rating)
   }
 }
 

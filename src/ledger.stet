@@ -1,0 +1,148 @@
+// Every station's readings and rows. An update and a rebuild both go through here, and differ only
+// in whether they begin with the saved ledger or an empty one.
+import time { Date }
+import ./calendar { LocalTime }
+import ./daily { Row }
+import ./rating { Meters, Rating }
+import ./readings { Reading, Source, is_revision }
+import ./station { Station }
+
+// One entry of the feed. It adds or corrects a reading, or withdraws it if there's no level.
+pub data Change { station: Text, when: LocalTime, source: Source, level: Meters? }
+
+// By station and date.
+pub type Rows = Map<(Text, Date), Row>
+
+pub type Ledger { stations: Map<Text, Station> }
+  claim every method {
+    if (old self).is_sound() { @is_sound() }
+  }
+
+pub spec fn Ledger.is_sound(self) -> Bool {
+  every _, each in @stations { each.is_sound() }
+}
+
+pub spec fn Ledger.readings_on(self, id: Text, date: Date) -> [Reading] {
+  if @stations.get(id) is some(found) { found.readings_on(date) } else { [] }
+}
+
+pub spec fn Ledger.row_on(self, id: Text, date: Date) -> Row? {
+  if @stations.get(id) is some(found) { found.row_on(date) } else { none }
+}
+
+// Whether each row is what its readings and these ratings give, whatever happened before.
+pub spec fn Ledger.is_settled(self, ratings: Map<Text, Rating>) -> Bool {
+  every id, each in @stations { each.is_settled_with(rating_of(ratings, id)) }
+}
+
+pub fn Ledger.new() -> Ledger {
+  claim result.is_sound()
+
+  Ledger { stations: Map() }
+}
+
+pub fn Ledger.station_ids(self) -> List<Text> { @stations.keys() }
+
+pub fn Ledger.apply(edit self, change: Change) {
+  claim is_revision(
+    (old self).readings_on(change.station, change.when.date),
+    @readings_on(change.station, change.when.date),
+    change.when.since_midnight,
+    change.source,
+    change.level,
+  )
+  claim every id: Text, date: Date {
+    if id != change.station or date != change.when.date {
+      @readings_on(id, date) == (old self).readings_on(id, date)
+        and @row_on(id, date) == (old self).row_on(id, date)
+    }
+  }
+
+  edit found = @stations.get_or_insert(change.station, Station.new())
+  found.set_reading(change.when, change.source, change.level)
+}
+
+// Brings every row up to date with these ratings, and returns how many days it recomputed.
+pub fn Ledger.settle(edit self, ratings: Map<Text, Rating>) -> Int {
+  claim if (old self).is_sound() { @is_settled(ratings) }
+
+  claim every id: Text, date: Date { @readings_on(id, date) == (old self).readings_on(id, date) }
+
+  var recomputed = 0
+  for id, edit each in @stations {
+    invariant if (old self).is_sound() {
+      every other, found in @stations {
+        found.is_sound() and (_rest.has(other) or found.is_settled_with(rating_of(ratings, other)))
+      }
+    }
+
+    each.set_rating(rating_of(ratings, id))
+    recomputed += each.refresh()
+    prove if (old self).is_sound() { each.is_settled_with(rating_of(ratings, id)) }
+  }
+
+  recomputed
+}
+
+// A station may send readings before anyone has surveyed it.
+fn rating_of(ratings: Map<Text, Rating>, id: Str) -> Rating { ratings.get(id) else Rating.empty() }
+
+pub fn Ledger.rows(self) -> Rows {
+  claim every id: Text, date: Date { result.get((id, date)) == @row_on(id, date) }
+
+  var rows = Rows()
+  for id, each in @stations {
+    invariant every other: Text, date: Date {
+      rows.get((other, date)) == if _rest.has(other) { none } else { @row_on(other, date) }
+    }
+
+    add_rows(edit rows, id, each)
+  }
+
+  rows
+}
+
+fn add_rows(edit rows: Rows, id: Text, from: Station) {
+  claim every other: Text, date: Date {
+    rows.get((other, date))
+      == if other == id and from.row_on(date) is some(row) {
+        row
+      } else {
+        (old rows).get((other, date))
+      }
+  }
+
+  for date, day in from.days {
+    invariant every other: Text, done: Date {
+      rows.get((other, done))
+        == if other == id and not _rest.has(done) and from.row_on(done) is some(row) {
+          row
+        } else {
+          (old rows).get((other, done))
+        }
+    }
+
+    if day.row is some(row) { rows[(id, date)] = row }
+  }
+}
+
+// ## Updating gives the same rows as rebuilding
+// Take two ledgers that follow one feed, and let one of them stop at any points to be settled with
+// any ratings. Settling leaves readings alone, so by the first lemma they always have the same
+// readings. By the second they have the same rows, once both are settled with the same ratings.
+
+spec fn have_same_readings(a: Ledger, b: Ledger) -> Bool {
+  every id: Text, date: Date { a.readings_on(id, date) == b.readings_on(id, date) }
+}
+
+pub fn stay_in_step(edit a: Ledger, edit b: Ledger, change: Change) {
+  claim if have_same_readings(old a, old b) { have_same_readings(a, b) }
+
+  a.apply(change)
+  b.apply(change)
+}
+
+pub proof fn same_readings_give_same_rows(a: Ledger, b: Ledger, ratings: Map<Text, Rating>) {
+  require have_same_readings(a, b), a.is_settled(ratings), b.is_settled(ratings)
+  claim every id: Text, date: Date { a.row_on(id, date) == b.row_on(id, date) }
+}
