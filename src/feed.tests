@@ -1,0 +1,74 @@
+import ./helpers { march }
+
+const slot = `"station": "obidos", "time": "2026-03-01T11:00:00Z", "source": "manual"`
+
+fn reading(sequence: Int) -> Text {
+  "\{\"type\": \"reading\", \"sequence\": {sequence}, {slot}, \"level\": 5.25}"
+}
+
+fn withdrawal(sequence: Int) -> Text {
+  "\{\"type\": \"withdrawal\", \"sequence\": {sequence}, {slot}}"
+}
+
+fn page(latest: Int, entries: [Text], name: Str = "main") -> Text {
+  json.object().put("feed", name).put("latest", latest).raw_list("changes", entries).finish()
+}
+
+fn follow_pages(start: Position, pages: [Text]) -> (Position, List<Change>) {
+  var http = web.FakeHttp { replies: pages.map(body => web.reply(200, body)) }
+  var changes = List<Change>()
+  with Http = edit http {
+    position = at("https://levels.example").follow(start, change => changes.push(change))
+    (position, changes)
+  }
+}
+
+fn refusal(pages: [Text]) -> Text {
+  _ = follow_pages(Position {}, pages) catch e {
+    return match e {
+      Replaced(_) => "replaced"
+      error.Error(reason) => reason.operator_message()
+    }
+  }
+
+  "accepted"
+}
+
+test "readings and withdrawals come in order, across pages and gaps in the numbers" {
+  (position, changes) = follow_pages(Position {}, [page(7, [reading(1)]), page(7, [withdrawal(7)])])
+  when = calendar.LocalTime { date: march(1), since_midnight: 7h }
+  added = Change { station: "obidos", when, source: :manual, level: 5.25 }
+  expect changes == [added, Change { ..added, level: none }]
+  expect position == Position { feed: "main", sequence: 7 }
+}
+
+test "a feed that keeps growing is read only as far as it first reached" {
+  (position, _) = follow_pages(Position {}, [page(2, [reading(1)]), page(9, [reading(2)])])
+  expect position.sequence == 2
+}
+
+test "a feed that was renamed or rewound is noticed" {
+  start = Position { feed: "main", sequence: 5 }
+  expect follow_pages(start, [page(5, [])]) succeeds
+  expect follow_pages(start, [page(4, [])]) fails Replaced {}
+  expect follow_pages(start, [page(6, [reading(6)], name: "other")]) fails Replaced {}
+  expect refusal([page(9, [reading(1)]), page(1, [])]) == "replaced"
+}
+
+test "a feed that repeats itself, runs backward or stops short is refused" {
+  expect refusal([page(2, [reading(1)]), page(2, [reading(1)])]).contains("1 is out of order")
+  expect refusal([page(2, [reading(2), reading(1)])]).contains("1 is out of order")
+  expect refusal([page(2, [reading(3)])]).contains("3 is out of order")
+  expect refusal([page(2, [reading(1)]), page(2, [])]).contains("sent none after 1")
+}
+
+test "a change that can't be read is never skipped or guessed at" {
+  good = page(1, [reading(1)])
+  expect refusal([good.replace("5.25", "null")]).contains("changes[0].level")
+  expect refusal([good.replace("5.25", "5.2501")]).contains("changes[0].level")
+  expect refusal([good.replace("manual", "radar")]).contains("changes[0].source")
+  expect refusal([good.replace("obidos", "")]).contains("changes[0].station")
+  expect refusal([good.replace("reading", "note")]).contains("changes[0]")
+  expect refusal([good.replace("00Z", "00")]).contains("changes[0].time")
+  expect refusal([good.replace("2026-03-01T11", "0000-01-01T00")]).contains("before the year 0")
+}
