@@ -1,0 +1,174 @@
+// These tests run the real main against two fake servers, on a simulated machine. Each one begins
+// on 2027-03-01.
+import csv
+import json
+import server/scenarios {
+  Behavior, CommandResult, FakeResponse, PeerRequest, Peers, checkpoint, peer_address, read_file,
+  run_command, set_peer, set_peer_behavior,
+}
+import ./helpers { at, sample_rating_json }
+import ./rating
+
+with scenarios
+
+// ## The fake servers
+
+shared type FakeServers {
+  feed_name: Text = "main",
+  changes: List<Text> = [],
+  ratings: Map<Text, Text> = Map(),
+}
+
+FakeServers is Peers {
+  fn respond(edit self, request: PeerRequest) -> FakeResponse {
+    body = match (request.peer[..], request.route[..]) {
+      ("levels", ["GET", "changes"]) => {
+        after = request.query.get("after")?.to_int() else return FakeResponse { status: 400 }
+        page = @changes[min(after, @changes.size)..].first_items(3)
+        json.object()
+          .put("feed", @feed_name)
+          .put("latest", @changes.size)
+          .raw_list("changes", page)
+          .finish()
+      }
+      ("ratings", ["GET", "stations"]) => json.object().put("stations", @ratings.keys()).finish()
+      ("ratings", ["GET", "rating"]) => @ratings[request.query["station"]]
+      else => return FakeResponse { status: 404 }
+    }
+
+    FakeResponse { body }
+  }
+}
+
+// Adds a reading to the feed, or a withdrawal if there's no level.
+fn FakeServers.send(edit self, id: Str, time: Moment, source: Str, level: rating.Meters?) {
+  entry = json.object()
+    .put("sequence", @changes.size + 1)
+    .put("station", id)
+    .put("time", "{time}")
+    .put("source", source)
+  @changes.push(
+    if level is some(meters) {
+      entry.put("type", "reading").put("level", meters).finish()
+    } else {
+      entry.put("type", "withdrawal").finish()
+    }
+  )
+}
+
+fn FakeServers.set_rating(edit self, id: Str, body: Str) { @ratings[id] = body }
+
+with Peers = FakeServers {}
+
+fn with_servers(scene: fn()) {
+  variables: [Str] = [
+    "LEVELS_URL={peer_address("levels")}",
+    "RATINGS_URL={peer_address("ratings")}",
+  ]
+  scenarios.run(main, autostart: false, settings: variables, scene)
+}
+
+fn read_by_hand(local_time: Str, level: rating.Meters?, id: Str = "obidos") {
+  Peers.send(id, at(local_time), "manual", level)
+}
+
+// Three days at one station, on either side of the gauge's move and the riverbed's shift.
+fn send_three_days() {
+  Peers.set_rating("obidos", sample_rating_json)
+  read_by_hand("03-01T07:00", 4)
+  read_by_hand("03-01T17:00", 6)
+  read_by_hand("03-11T12:00", 5)
+  read_by_hand("03-21T12:00", 5)
+}
+
+// The lines of a published file, without its header or its quotes.
+fn lines_of(path: Str) -> List<Text> {
+  text = read_file(path) else panic("{path} is missing")
+  rows = csv.rows(text, ',') catch e { panic("{path} isn't CSV: {e}") }
+  rows[1..].map(cells => cells.join(","))
+}
+
+// ## Publishing flows
+
+test "it publishes each day's flow and label, by station and date" {
+  with_servers(() => {
+    read_by_hand("03-01T07:00", 5, id: "tefe")
+    read_by_hand("04-01T07:00", 5)
+    send_three_days()
+    for hour in 0..24 {
+      Peers.send("obidos", at("03-02T00:00") + 1h * hour, "automatic", 11)
+    }
+
+    read_by_hand("03-03T07:00", 13.001)
+    read_by_hand("03-04T07:00", 1)
+    Peers.send("obidos", at("03-04T08:00"), "automatic", -9999)
+    read_by_hand("03-05T07:00", 5)
+    read_by_hand("03-05T07:00", none)
+
+    expect run_command("rebuild out") == CommandResult { stdout: "days: 8, recomputed: 8\n" }
+    expect read_file("out/flows.csv") == """
+      station,date,flow_m3s,quality,source
+      obidos,2026-03-01,500.000,fair,manual
+      obidos,2026-03-02,1333.333,good,automatic
+      obidos,2026-03-03,,above_table,manual
+      obidos,2026-03-04,,below_table,mixed
+      obidos,2026-03-11,300.000,fair,manual
+      obidos,2026-03-21,600.000,fair,manual
+      obidos,2026-04-01,,no_table,manual
+      tefe,2026-03-01,,no_zero,manual
+
+      """
+  })
+}
+
+test "a station's name can be any text" {
+  with_servers(() => {
+    for id in ["Óbidos, porto & cais", "..", "=1+1"] {
+      Peers.set_rating(id, sample_rating_json)
+      read_by_hand("03-01T12:00", 5, id)
+    }
+
+    expect run_command("rebuild out").exit_code == 0
+    expect lines_of("out/flows.csv") == [
+      "..,2026-03-01,500.000,fair,manual",
+      "'=1+1,2026-03-01,500.000,fair,manual",
+      "Óbidos, porto & cais,2026-03-01,500.000,fair,manual",
+    ]
+  })
+}
+
+// ## Failures
+
+test "a server that fails leaves the published flows alone" {
+  with_servers(() => {
+    send_three_days()
+    expect run_command("rebuild out").exit_code == 0
+    published = read_file("out/flows.csv")
+
+    read_by_hand("03-01T07:00", 9)
+    set_peer(each("levels", "ratings"), each(:status(404), :status(503), :drop))
+    expect run_command("rebuild out").exit_code == 1
+    expect read_file("out/flows.csv") == published
+  })
+}
+
+test "a rating that's missing or can't be used is reported with its station" {
+  with_servers(() => {
+    send_three_days()
+    Peers.set_rating("obidos", sample_rating_json.replace(`"height": 23`, `"height": 20`))
+    run = run_command("rebuild out")
+    expect run.exit_code == 1 and run.stderr.contains("station obidos")
+    expect run.stderr.contains("heights must rise")
+
+    set_peer_behavior("ratings", Behavior { path: "/rating", response: :status(404) })
+    expect run_command("rebuild out").exit_code == 1
+    expect read_file("out/flows.csv") is none
+  })
+}
+
+test "both addresses have to be set" {
+  scenarios.run(main, autostart: false, () => {
+    expect run_command("rebuild out")
+      == CommandResult { exit_code: 2, stderr: "riverflow: LEVELS_URL isn't set\n" }
+  })
+}
