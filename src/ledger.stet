@@ -1,5 +1,6 @@
 // Every station's readings and rows. An update and a rebuild both go through here, and differ only
 // in whether they begin with the saved ledger or an empty one.
+import bytes { Bytes }
 import time { Date }
 import ./calendar { LocalTime }
 import ./daily { Row }
@@ -17,6 +18,8 @@ pub type Ledger { stations: Map<Text, Station> }
   claim every method {
     if (old self).is_sound() { @is_sound() }
   }
+
+pub Ledger is Bytes
 
 pub spec fn Ledger.is_sound(self) -> Bool {
   every _, each in @stations { each.is_sound() }

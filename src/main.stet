@@ -1,3 +1,4 @@
+// riverflow update FOLDER
 // riverflow rebuild FOLDER
 //
 // Turns river gauge readings into daily flows. LEVELS_URL and RATINGS_URL say where the feed and
@@ -7,14 +8,14 @@ import error
 import io
 import settings
 import ./feed
-import ./ledger { Ledger }
+import ./folder { State }
 import ./rating_server
-import ./report
 
 // Publishes daily river flows, from the levels at LEVELS_URL and the tables at RATINGS_URL.
 data Options { command: Command }
 
 type Command =
+  | update(folder: cli.File)   // read what's new, and recompute the days that it affects
   | rebuild(folder: cli.File)  // read the whole feed, and compute every day
 
 Options is cli.Cli { command as "COMMAND" }
@@ -37,40 +38,43 @@ fn configured_servers() -> Servers {
 }
 
 // Applies all that's new on both servers, and returns how many days that recomputed.
-fn catch_up(servers: Servers, edit records: Ledger, edit position: feed.Position) -> Int {
-  position = servers.levels.follow(position, change => records.apply(change)) catch e {
+fn catch_up(servers: Servers, edit state: State) -> Int {
+  state.position = servers.levels.follow(
+    state.position,
+    change => state.ledger.apply(change),
+  ) catch e {
     fail match e {
       feed.Replaced(_) => Failure.server("the feed was replaced or rewound, so run a rebuild")
       error.Error(reason) => Failure.server("can't read the feed: {reason}")
     }
   }
 
-  ratings = servers.ratings.ratings(records.station_ids()) catch e {
+  ratings = servers.ratings.ratings(state.ledger.station_ids()) catch e {
     fail Failure.server("can't get the ratings: {e}")
   }
 
-  records.settle(ratings)
+  state.ledger.settle(ratings)
 }
 
-fn run(path: Path) {
+fn run(command: Command) {
   servers = configured_servers() catch e { fail Failure.bad_setting("{e}") }
-  var records = Ledger.new(), position = feed.Position {}
-  recomputed = catch_up(servers, edit records, edit position)
-  rows = records.rows()
-  {
-    io.make_folders(path)
-    io.save("{path}/flows.csv", report.flows(rows))
-  } catch e {
-    fail Failure.folder("{e}")
+  path = match command {
+    :update(named) | :rebuild(named) => named.path()
   }
 
-  Console.print("days: {rows.size}, recomputed: {recomputed}")
+  _lock = folder.lock(path) catch e { fail Failure.folder("{e}") }
+  var state = folder.load(path) catch e { fail Failure.folder("{e}") }
+
+  if command is :rebuild(_) { state = State.new() }
+  recomputed = catch_up(servers, edit state)
+
+  folder.publish(path, state) catch e { fail Failure.folder("{e}") }
+  Console.print("days: {state.ledger.rows().size}, recomputed: {recomputed}")
 }
 
 fn main() -> u8 {
   options = cli.read<Options>("riverflow") catch e { return cli.report(e) }
-  :rebuild(folder) = options.command
-  run(folder.path()) catch failure {
+  run(options.command) catch failure {
     message = match failure {
       :server(line) | :bad_setting(line) | :folder(line) => line
     }

@@ -4,7 +4,7 @@ import csv
 import json
 import server/scenarios {
   Behavior, CommandResult, FakeResponse, PeerRequest, Peers, checkpoint, peer_address, read_file,
-  run_command, set_peer, set_peer_behavior,
+  read_file_bytes, run_command, set_peer, set_peer_behavior, write_file,
 }
 import ./helpers { at, sample_rating_json }
 import ./rating
@@ -54,6 +54,11 @@ fn FakeServers.send(edit self, id: Str, time: Moment, source: Str, level: rating
       entry.put("type", "withdrawal").finish()
     }
   )
+}
+
+fn FakeServers.replace_feed(edit self, name: Str) {
+  @feed_name = name
+  @changes.clear()
 }
 
 fn FakeServers.set_rating(edit self, id: Str, body: Str) { @ratings[id] = body }
@@ -137,7 +142,63 @@ test "a station's name can be any text" {
   })
 }
 
+// ## Updating
+
+test "an update reads only what's new, and recomputes only the days that it affects" {
+  with_servers(() => {
+    send_three_days()
+    expect run_command("update out").stdout == "days: 3, recomputed: 3\n"
+    expect run_command("update out").stdout == "days: 3, recomputed: 0\n"
+
+    since = checkpoint()
+    read_by_hand("03-01T17:00", none)
+    expect run_command("update out").stdout == "days: 3, recomputed: 1\n"
+    expect since.outgoing_calls("GET /changes").size == 1
+
+    Peers.set_rating("obidos", sample_rating_json.replace(`"elevation": 8`, `"elevation": 9`))
+    expect run_command("update out").stdout == "days: 3, recomputed: 2\n"
+    expect lines_of("out/flows.csv") == [
+      "obidos,2026-03-01,400.000,poor,manual",
+      "obidos,2026-03-11,400.000,fair,manual",
+      "obidos,2026-03-21,800.000,fair,manual",
+    ]
+  })
+}
+
+test "a feed that has been replaced needs a rebuild" {
+  with_servers(() => {
+    send_three_days()
+    expect run_command("update out").exit_code == 0
+
+    Peers.replace_feed("restored")
+    for hour in 0..5 { read_by_hand("03-02T0{hour}:00", 5) }
+    run = run_command("update out")
+    expect run.exit_code == 1 and run.stderr.contains("run a rebuild")
+    expect run_command("rebuild out").exit_code == 0
+    expect run_command("update out").exit_code == 0
+    expect lines_of("out/flows.csv") == ["obidos,2026-03-02,500.000,poor,manual"]
+  })
+}
+
 // ## Failures
+
+test "a damaged state is reported, and isn't overwritten" (position: u16, is_cut: Bool) {
+  with_servers(() => {
+    send_three_days()
+    expect run_command("update out").exit_code == 0
+    var saved = read_file_bytes("out/state.bin") else panic("it was saved")
+    index = Int(position) % saved.size
+    if is_cut { saved.truncate(index) } else { saved[index] ^= 1 }
+    write_file("out/state.bin", saved)
+
+    for command in ["update out", "rebuild out"] {
+      run = run_command(command)
+      expect run.exit_code == 3 and run.stderr.contains("is damaged")
+    }
+
+    expect read_file_bytes("out/state.bin") == saved
+  })
+}
 
 test "a server that fails leaves the published flows alone" {
   with_servers(() => {
@@ -147,7 +208,7 @@ test "a server that fails leaves the published flows alone" {
 
     read_by_hand("03-01T07:00", 9)
     set_peer(each("levels", "ratings"), each(:status(404), :status(503), :drop))
-    expect run_command("rebuild out").exit_code == 1
+    expect run_command(each("update out", "rebuild out")).exit_code == 1
     expect read_file("out/flows.csv") == published
   })
 }

@@ -1,4 +1,5 @@
 // The readings that stand for one station on one day.
+import bytes { Bytes }
 import ./calendar { SinceMidnight }
 import ./rating { Meters }
 
@@ -12,6 +13,8 @@ pub type Readings { pub readonly list: List<Reading> = [] }
   claim every i in 1..@list.size {
     rank(@list[i - 1].time, @list[i - 1].source) < rank(@list[i].time, @list[i].source)
   }
+
+pub Readings is Bytes
 
 // Orders readings by time, with a hand reading after an automatic one that has the same time.
 fn rank(time: SinceMidnight, source: Source) -> Int { 2 * time.micros() + Int(source) }

@@ -1,4 +1,5 @@
 // One station's days. Each keeps its row until a correction makes it stale.
+import bytes { Bytes }
 import time { Date }
 import ./calendar { LocalTime }
 import ./daily { Row }
@@ -13,6 +14,8 @@ pub type Station { pub readonly rating: Rating, pub readonly days: Map<Date, Day
   claim every method {
     if (old self).is_sound() { @is_sound() }
   }
+
+pub Station is Bytes
 
 // Whether every row that's kept is the one that would be worked out from scratch.
 pub spec fn Station.is_sound(self) -> Bool {

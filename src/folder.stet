@@ -1,0 +1,48 @@
+// The folder that a run keeps its state in and publishes to.
+import bytes { Bytes }
+import crc
+import error
+import io
+import ./feed
+import ./ledger { Ledger }
+import ./report
+
+// This is all in one file, so a crash can't leave the rows at one place in the feed and the
+// position at another. The published files are only ever written from it.
+pub data State { position: feed.Position, ledger: Ledger }
+pub State is Bytes { is_saved = true }
+
+pub fn State.new() -> State { State { position: feed.Position {}, ledger: Ledger.new() } }
+
+const checksum_size = 4
+
+// Waits for any other run to finish with the folder.
+pub fn lock(folder: Path) -> io.Lock {
+  io.make_folders(folder)
+  io.lock("{folder}/")
+}
+
+pub fn load(folder: Path) -> State {
+  path: Path = "{folder}/state.bin"
+  saved = io.read(path) catch io.Error { reason: :missing, .. } { return State.new() }
+  decode(saved) else fail error.other("{path} is damaged: restore the folder, or start a new one")
+}
+
+// The state goes first, so a run that's cut short after it is finished by the next one.
+pub fn publish(folder: Path, state: State) {
+  io.save("{folder}/state.bin", encode(state))
+  io.save("{folder}/flows.csv", report.flows(state.ledger.rows()))
+}
+
+// Saved rows are trusted and not recomputed, so a checksum has to catch any damage to them.
+fn encode(state: State) -> List<u8> {
+  var saved = bytes.encode(state)
+  saved.put_le32(crc.crc32(0, saved))
+  saved
+}
+
+fn decode(saved: [u8]) -> State? {
+  body = try saved.slice(0, saved.size - checksum_size)
+  if saved.le32(body.size) != crc.crc32(0, body) { return none }
+  bytes.try_decode<State>(body)
+}
