@@ -11,6 +11,8 @@ pub fn moment(date: Date, since_midnight: SinceMidnight) -> Moment {
   Moment.epoch() + 24h * date.day_number() + since_midnight - utc_offset
 }
 
+pub fn date_of(instant: Moment) -> Date { time.date(instant + utc_offset) }
+
 // Returns none if the day is outside the years 0 to 9999.
 pub fn local_time(instant: Moment) -> LocalTime? {
   // Filing a reading under its day doesn't change when it was taken.

@@ -4,15 +4,18 @@ import crc
 import error
 import io
 import ./feed
+import ./history { History }
 import ./ledger { Ledger }
 import ./report
 
 // This is all in one file, so a crash can't leave the rows at one place in the feed and the
 // position at another. The published files are only ever written from it.
-pub data State { position: feed.Position, ledger: Ledger }
+pub data State { position: feed.Position, ledger: Ledger, history: History }
 pub State is Bytes { is_saved = true }
 
-pub fn State.new() -> State { State { position: feed.Position {}, ledger: Ledger.new() } }
+pub fn State.new() -> State {
+  State { position: feed.Position {}, ledger: Ledger.new(), history: History.new() }
+}
 
 const checksum_size = 4
 
@@ -24,13 +27,23 @@ pub fn lock(folder: Path) -> io.Lock {
 
 pub fn load(folder: Path) -> State {
   path: Path = "{folder}/state.bin"
-  saved = io.read(path) catch io.Error { reason: :missing, .. } { return State.new() }
+  saved = io.read(path) catch io.Error { reason: :missing, .. } {
+    // Starting again here would erase the list of revised days.
+    if io.exists("{folder}/revised.csv") {
+      fail error.other("{path} is missing: restore the folder, or start a new one")
+    }
+
+    return State.new()
+  }
+
   decode(saved) else fail error.other("{path} is damaged: restore the folder, or start a new one")
 }
 
-// The state goes first, so a run that's cut short after it is finished by the next one.
+// The state goes first, so a run that's cut short after it is finished by the next one. The flows
+// go last, so nobody sees a changed flow that isn't on the list yet.
 pub fn publish(folder: Path, state: State) {
   io.save("{folder}/state.bin", encode(state))
+  io.save("{folder}/revised.csv", report.revised(state.history.revisions))
   io.save("{folder}/flows.csv", report.flows(state.ledger.rows()))
 }
 

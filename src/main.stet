@@ -7,6 +7,7 @@ import cli
 import error
 import io
 import settings
+import ./calendar
 import ./feed
 import ./folder { State }
 import ./rating_server
@@ -65,11 +66,14 @@ fn run(command: Command) {
   _lock = folder.lock(path) catch e { fail Failure.folder("{e}") }
   var state = folder.load(path) catch e { fail Failure.folder("{e}") }
 
-  if command is :rebuild(_) { state = State.new() }
+  before = state.ledger.rows()
+  if command is :rebuild(_) { state = State { ..State.new(), history: state.history } }
   recomputed = catch_up(servers, edit state)
+  after = state.ledger.rows()
+  revised = state.history.record(before, after, calendar.date_of(Clock.now()))
 
   folder.publish(path, state) catch e { fail Failure.folder("{e}") }
-  Console.print("days: {state.ledger.rows().size}, recomputed: {recomputed}")
+  Console.print("days: {after.size}, recomputed: {recomputed}, revised: {revised}")
 }
 
 fn main() -> u8 {

@@ -4,7 +4,7 @@ import csv
 import json
 import server/scenarios {
   Behavior, CommandResult, FakeResponse, PeerRequest, Peers, checkpoint, peer_address, read_file,
-  read_file_bytes, run_command, set_peer, set_peer_behavior, write_file,
+  read_file_bytes, remove_file, wait, run_command, set_peer, set_peer_behavior, write_file,
 }
 import ./helpers { at, sample_rating_json }
 import ./rating
@@ -110,7 +110,8 @@ test "it publishes each day's flow and label, by station and date" {
     read_by_hand("03-05T07:00", 5)
     read_by_hand("03-05T07:00", none)
 
-    expect run_command("rebuild out") == CommandResult { stdout: "days: 8, recomputed: 8\n" }
+    expect run_command("rebuild out")
+      == CommandResult { stdout: "days: 8, recomputed: 8, revised: 0\n" }
     expect read_file("out/flows.csv") == """
       station,date,flow_m3s,quality,source
       obidos,2026-03-01,500.000,fair,manual
@@ -147,16 +148,16 @@ test "a station's name can be any text" {
 test "an update reads only what's new, and recomputes only the days that it affects" {
   with_servers(() => {
     send_three_days()
-    expect run_command("update out").stdout == "days: 3, recomputed: 3\n"
-    expect run_command("update out").stdout == "days: 3, recomputed: 0\n"
+    expect run_command("update out").stdout == "days: 3, recomputed: 3, revised: 0\n"
+    expect run_command("update out").stdout == "days: 3, recomputed: 0, revised: 0\n"
 
     since = checkpoint()
     read_by_hand("03-01T17:00", none)
-    expect run_command("update out").stdout == "days: 3, recomputed: 1\n"
+    expect run_command("update out").stdout == "days: 3, recomputed: 1, revised: 1\n"
     expect since.outgoing_calls("GET /changes").size == 1
 
     Peers.set_rating("obidos", sample_rating_json.replace(`"elevation": 8`, `"elevation": 9`))
-    expect run_command("update out").stdout == "days: 3, recomputed: 2\n"
+    expect run_command("update out").stdout == "days: 3, recomputed: 2, revised: 2\n"
     expect lines_of("out/flows.csv") == [
       "obidos,2026-03-01,400.000,poor,manual",
       "obidos,2026-03-11,400.000,fair,manual",
@@ -180,7 +181,63 @@ test "a feed that has been replaced needs a rebuild" {
   })
 }
 
+// ## The list of revised days
+
+test "changed, removed and late days are listed, and new or unchanged ones aren't" {
+  with_servers(() => {
+    send_three_days()
+    expect run_command("update out").exit_code == 0
+    expect lines_of("out/revised.csv").is_empty()
+
+    read_by_hand("03-22T12:00", 5)
+    read_by_hand("03-21T12:00", 11)
+    read_by_hand("03-11T12:00", none)
+    read_by_hand("03-05T12:00", 5)
+
+    // These two corrections cancel out.
+    read_by_hand("03-01T07:00", 3)
+    read_by_hand("03-01T17:00", 7)
+    expect run_command(each("update out", "rebuild out")).stdout
+      == "days: 4, recomputed: 4, revised: 3\n"
+    expect read_file("out/revised.csv") == """
+      revision,revised_on,station,date,old_flow_m3s,old_quality,old_source,flow_m3s,quality,source
+      1,2027-03-01,obidos,2026-03-05,,,,500.000,fair,manual
+      1,2027-03-01,obidos,2026-03-11,300.000,fair,manual,,,
+      1,2027-03-01,obidos,2026-03-21,600.000,fair,manual,1800.000,fair,manual
+
+      """
+  })
+}
+
+test "the list is kept from run to run, and shows a removed day coming back" {
+  with_servers(() => {
+    send_three_days()
+    expect run_command("update out").exit_code == 0
+    read_by_hand("03-21T12:00", none)
+    expect run_command("update out").exit_code == 0
+    expect run_command(each("update out", "rebuild out")).stdout.ends_with("revised: 0\n")
+
+    wait(24h)
+    read_by_hand("03-21T12:00", 12.001)
+    expect run_command("update out").exit_code == 0
+    expect lines_of("out/revised.csv") == [
+      "1,2027-03-01,obidos,2026-03-21,600.000,fair,manual,,,",
+      "2,2027-03-02,obidos,2026-03-21,,,,,above_table,manual",
+    ]
+  })
+}
+
 // ## Failures
+
+test "losing the state doesn't erase the list of revised days" {
+  with_servers(() => {
+    send_three_days()
+    expect run_command("update out").exit_code == 0
+    remove_file("out/state.bin")
+    run = run_command(each("update out", "rebuild out"))
+    expect run.exit_code == 3 and run.stderr.contains("is missing")
+  })
+}
 
 test "a damaged state is reported, and isn't overwritten" (position: u16, is_cut: Bool) {
   with_servers(() => {

@@ -1,6 +1,7 @@
 // The published files, as CSV.
 import csv
 import ./daily { Row }
+import ./history { Revision }
 import ./ledger { Rows }
 
 // Station names come from the feed, so the writer stops a spreadsheet from running one.
@@ -15,6 +16,27 @@ pub fn flows(rows: Rows) -> Text {
   }
 
   writer.take_text()
+}
+
+// One line for each revised day, by revision and then station and date.
+pub fn revised(revisions: [Revision]) -> Text {
+  var writer = new_writer()
+  writer.write_row([
+    "revision", "revised_on", "station", "date", "old_flow_m3s", "old_quality", "old_source",
+    "flow_m3s", "quality", "source",
+  ])
+  for index, revision in revisions {
+    for day in revision.days.sorted_by(each => (each.station[..], each.date)) {
+      heading: List<Text> = ["{index + 1}", "{revision.made_on}", day.station, "{day.date}"]
+      writer.write_row(heading + cells_or_blanks(day.before) + cells_or_blanks(day.after))
+    }
+  }
+
+  writer.take_text()
+}
+
+fn cells_or_blanks(row: Row?) -> List<Text> {
+  if row is some(found) { cells(found) } else { ["", "", ""] }
 }
 
 fn cells(row: Row) -> List<Text> {
