@@ -10,6 +10,8 @@ import settings
 import ./calendar
 import ./feed
 import ./folder { State }
+import ./history { History }
+import ./ledger { Ledger }
 import ./rating_server
 
 // Publishes daily river flows, from the levels at LEVELS_URL and the tables at RATINGS_URL.
@@ -58,6 +60,16 @@ fn catch_up(servers: Servers, edit state: State) -> Int {
 }
 
 fn run(command: Command) {
+  // Nothing is published unless both servers were read in full and the revisions were recorded.
+  claim before folder.publish(_, _) {
+    feed.Feed.follow returned _
+      and rating_server.RatingServer.ratings returned _
+      and Ledger.settle returned _
+      and History.record returned _
+  }
+
+  claim never uses files except [folder.lock, folder.load, folder.publish]
+
   servers = configured_servers() catch e { fail Failure.bad_setting("{e}") }
   path = match command {
     :update(named) | :rebuild(named) => named.path()

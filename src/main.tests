@@ -3,8 +3,9 @@
 import csv
 import json
 import server/scenarios {
-  Behavior, CommandResult, FakeResponse, PeerRequest, Peers, checkpoint, peer_address, read_file,
-  read_file_bytes, remove_file, wait, run_command, set_peer, set_peer_behavior, write_file,
+  Behavior, CommandResult, FakeResponse, PeerRequest, Peers, check_concurrent, checkpoint,
+  peer_address, read_file, read_file_bytes, remove_file, wait, run_command, set_peer,
+  set_peer_behavior, write_file,
 }
 import ./helpers { at, sample_rating_json }
 import ./rating
@@ -288,5 +289,63 @@ test "both addresses have to be set" {
   scenarios.run(main, autostart: false, () => {
     expect run_command("rebuild out")
       == CommandResult { exit_code: 2, stderr: "riverflow: LEVELS_URL isn't set\n" }
+  })
+}
+
+// ## Crashes, and runs that overlap
+
+// Publishes three days, and then sends corrections that revise two of them.
+fn publish_and_correct() {
+  send_three_days()
+  expect run_command("update out").exit_code == 0
+  read_by_hand("03-01T17:00", 9)
+  read_by_hand("03-01T07:00", none)
+  read_by_hand("03-01T17:00", 8)
+  read_by_hand("03-11T12:00", none)
+}
+
+const corrected_flows: List<Text> = [
+  "obidos,2026-03-01,800.000,poor,manual",
+  "obidos,2026-03-21,600.000,fair,manual",
+]
+
+const corrections: List<Text> = [
+  "1,2027-03-01,obidos,2026-03-01,500.000,fair,manual,800.000,poor,manual",
+  "1,2027-03-01,obidos,2026-03-11,300.000,fair,manual,,,",
+]
+
+test "whatever fails, the flows are all old or all new, and each revision is listed once" {
+  set_time_limit(120s)
+  with_servers(() => {
+    publish_and_correct()
+    published = read_file("out/flows.csv")
+    command = each("update out", "rebuild out")
+    run = simulate(() => run_command(command))
+    if run.exit_code == 0 or read_file("out/flows.csv") != published {
+      expect lines_of("out/flows.csv") == corrected_flows
+      expect lines_of("out/revised.csv") == corrections
+    }
+
+    expect run_command("update out").exit_code == 0
+    expect lines_of("out/flows.csv") == corrected_flows
+    expect lines_of("out/revised.csv") == corrections
+  })
+}
+
+test "whatever fails in the first run, the next one finishes it" {
+  set_time_limit(120s)
+  with_servers(() => {
+    send_three_days()
+    _ = simulate(() => run_command("update out"))
+    expect run_command("update out").exit_code == 0
+    expect lines_of("out/flows.csv").size == 3 and lines_of("out/revised.csv").is_empty()
+  })
+}
+
+test "two runs at once act as if one ran after the other" {
+  set_time_limit(120s)
+  with_servers(() => {
+    publish_and_correct()
+    check_concurrent("update out", each("update out", "rebuild out"))
   })
 }
