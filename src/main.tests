@@ -8,6 +8,7 @@ import server/scenarios {
   set_peer_behavior, write_file,
 }
 import ./helpers { at, sample_rating_json }
+import ./model { Level, Model, Site, Slot, Survey }
 import ./rating
 
 with scenarios
@@ -63,6 +64,8 @@ fn FakeServers.replace_feed(edit self, name: Str) {
 }
 
 fn FakeServers.set_rating(edit self, id: Str, body: Str) { @ratings[id] = body }
+
+fn FakeServers.drop_rating(edit self, id: Str) { _ = @ratings.swap_remove(id) }
 
 with Peers = FakeServers {}
 
@@ -347,5 +350,81 @@ test "two runs at once act as if one ran after the other" {
   with_servers(() => {
     publish_and_correct()
     check_concurrent("update out", each("update out", "rebuild out"))
+  })
+}
+
+// ## Against the model
+
+// `correct` picks one of the readings that stand, since a random slot would seldom have one.
+type Step =
+  | read(Slot, Level)
+  | read_all_day(Site, Level)
+  | correct(pick: u8, Level?)
+  | survey(Site, Survey?)
+  | update
+
+fn send_level(edit world: Model, slot: Slot, level: Level?) {
+  source = if slot.is_manual { "manual" } else { "automatic" }
+  Peers.send(slot.site.name, model.moment(slot.tick), source, level.map(n => rating.Meters(n)))
+  if level is some(n) { world.levels[slot] = n } else { _ = world.levels.swap_remove(slot) }
+}
+
+fn send_survey(edit world: Model, site: Site, survey: Survey?) {
+  if survey is some(found) {
+    world.surveys[site] = found
+    Peers.set_rating(site.name, found.json())
+  } else {
+    _ = world.surveys.swap_remove(site)
+    Peers.drop_rating(site.name)
+  }
+}
+
+fn update_and_compare(before: Map<Text, Text>, after: Map<Text, Text>) {
+  already_listed = lines_of("out/revised.csv")
+  expect run_command("update out").exit_code == 0
+  expect lines_of("out/flows.csv") == after.map((day, row) => "{day},{row}")
+
+  listed = lines_of("out/revised.csv")
+  expect listed[..already_listed.size] == already_listed
+  for day, row in before {
+    lines = listed[already_listed.size..].filter(line => line.contains(day))
+    if after.get(day) == row {
+      expect lines.is_empty()
+    } else {
+      expect lines.size == 1 and lines[0].ends_with("{day},{row},{after.get(day) else ",,"}")
+    }
+  }
+}
+
+test "every update matches the model, and the last matches a rebuild" (
+  first_survey: Survey,
+  steps: List<Step>,
+) {
+  set_time_limit(120s)
+  with_servers(() => {
+    var world = Model {}, published = Map<Text, Text>()
+    expect run_command("update out").exit_code == 0
+    for site in Site.all { send_survey(edit world, site, first_survey) }
+
+    for step in steps + [Step.update] {
+      match step {
+        :read(slot, level) => send_level(edit world, slot, level)
+        :read_all_day(site, level) => for tick in 12..24 {
+          send_level(edit world, Slot { site, tick, is_manual: false }, level)
+        }
+        :correct(pick, level) => if not world.levels.is_empty() {
+          send_level(edit world, world.levels.keys()[Int(pick) % world.levels.size], level)
+        }
+        :survey(site, survey) => send_survey(edit world, site, survey)
+        :update => {
+          update_and_compare(published, world.rows())
+          published = world.rows()
+        }
+      }
+    }
+
+    expect run_command("rebuild fresh").exit_code == 0
+    expect read_file("fresh/flows.csv") == read_file("out/flows.csv")
+    expect run_command("rebuild out").stdout.ends_with("revised: 0\n")
   })
 }
