@@ -1,0 +1,58 @@
+#!/usr/bin/env python3
+# Runs the built program, $PROGRAM, over a real socket on about 700,000 readings. To try more, set
+# STATIONS and DAYS.
+import csv
+import os
+import pathlib
+import subprocess
+import sys
+import time
+
+sys.dont_write_bytecode = True
+import servers
+
+stations = int(os.environ.get("STATIONS", 10))
+days = int(os.environ.get("DAYS", 730))
+network = servers.Network(stations, days)
+servers.serve(network, int(os.environ["PORT"]))
+url = f"http://127.0.0.1:{os.environ['PORT']}"
+
+
+def run(*arguments):
+    began = time.monotonic()
+    settings = {**os.environ, "LEVELS_URL": url, "RATINGS_URL": url}
+    output = subprocess.check_output([os.environ["PROGRAM"], *arguments], env=settings, text=True)
+    print(*arguments, f"took {time.monotonic() - began:.1f} s:", output, end="")
+    return output
+
+
+def summary(recomputed, revised):
+    return f"days: {stations * days}, recomputed: {recomputed}, revised: {revised}\n"
+
+
+def rows(path):
+    with open(path, newline="") as file:
+        return list(csv.DictReader(file))
+
+
+assert run("update", "out") == summary(stations * days, 0)
+assert run("update", "out") == summary(0, 0)
+first = rows("out/flows.csv")
+assert all(row["quality"] == "good" for row in first)
+
+# A spike on the first day, and a resurvey that moves another station's zero from January 11.
+spike = {"station": "station-1", "time": "2000-01-01T12:07:00-04:00", "source": "automatic"}
+network.corrections.append({"type": "reading", **spike, "level": 99})
+zeros = network.ratings["station-2"]["zeros"]
+zeros[0]["until"] = "2000-01-11T00:00:00-04:00"
+zeros.append({"from": zeros[0]["until"], "elevation": 10.25})
+assert run("update", "out") == summary(days - 9, days - 9)
+assert rows("out/flows.csv")[0] == {**first[0], "flow_m3s": "", "quality": "above_table"}
+
+network.corrections.append({"type": "withdrawal", **spike})
+assert run("update", "out") == summary(1, 1)
+assert rows("out/flows.csv")[0] == first[0]
+assert len(rows("out/revised.csv")) == days - 8
+
+assert run("rebuild", "fresh") == summary(stations * days, 0)
+assert pathlib.Path("fresh/flows.csv").read_bytes() == pathlib.Path("out/flows.csv").read_bytes()

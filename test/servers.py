@@ -1,0 +1,78 @@
+"""Stand-ins for the feed and the rating server, with made-up readings.
+
+Run by itself, it serves a small sample on the port that's given, for ten minutes.
+"""
+import datetime
+import http.server
+import json
+import math
+import sys
+import threading
+import time
+import urllib.parse
+
+START = datetime.datetime.fromisoformat("2000-01-01T00:00:00-04:00")
+READINGS_A_DAY = 96
+PAGE_SIZE = 5000
+
+
+class Network:
+    """Stations that each send a level every 15 minutes. Corrections follow them in the feed."""
+
+    def __init__(self, station_count, day_count):
+        self.stations = [f"station-{number + 1}" for number in range(station_count)]
+        self.reading_count = station_count * day_count * READINGS_A_DAY
+        self.corrections = []
+        points = [{"height": 10 + meters, "flow": 20000 + 700 * meters**2} for meters in range(16)]
+        self.ratings = {
+            station: {
+                "zeros": [{"from": START.isoformat(), "elevation": 10}],
+                "tables": [{"from": START.isoformat(), "points": points}],
+            }
+            for station in self.stations
+        }
+
+    def change(self, index):
+        if index >= self.reading_count:
+            return self.corrections[index - self.reading_count]
+        step, station = divmod(index, len(self.stations))
+        return {
+            "type": "reading",
+            "station": self.stations[station],
+            "time": (START + datetime.timedelta(minutes=15 * step)).isoformat(),
+            "source": "automatic",
+            "level": round(7 + 6 * math.sin(station + step / READINGS_A_DAY / 58), 3),
+        }
+
+    def answer(self, path, query):
+        if path == "/stations":
+            return {"stations": list(self.ratings)}
+        if path == "/rating":
+            return self.ratings[query["station"]]
+        after = int(query["after"])
+        latest = self.reading_count + len(self.corrections)
+        indexes = range(after, min(after + PAGE_SIZE, latest))
+        changes = [{"sequence": index + 1, **self.change(index)} for index in indexes]
+        return {"feed": "sample", "latest": latest, "changes": changes}
+
+
+def serve(network, port):
+    class Handler(http.server.BaseHTTPRequestHandler):
+        def do_GET(self):
+            url = urllib.parse.urlsplit(self.path)
+            body = json.dumps(network.answer(url.path, dict(urllib.parse.parse_qsl(url.query))))
+            self.send_response(200)
+            self.send_header("Content-Length", str(len(body)))
+            self.end_headers()
+            self.wfile.write(body.encode())
+
+        def log_message(self, *_):
+            pass
+
+    server = http.server.ThreadingHTTPServer(("127.0.0.1", port), Handler)
+    threading.Thread(target=server.serve_forever, daemon=True).start()
+
+
+if __name__ == "__main__":
+    serve(Network(station_count=2, day_count=3), int(sys.argv[1]))
+    time.sleep(600)
