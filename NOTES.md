@@ -23,3 +23,23 @@ SPEC.md is a brief, so these were decided without the team. Each one changes wha
 6. Every published day that changes or disappears is on the list of revised days, and a day that
    stayed the same isn't.
 7. A run that fails or is killed never publishes half an update, or loses a revision.
+
+## Other rules
+- If a hand reading and an automatic one have the same time, the mean uses the hand reading. Either
+  one can still flag the day.
+- A day with several flags shows the first of `above_table`, `below_table`, `no_zero`, `no_table`.
+- A day uses only its own readings. The time from midnight to its first, and from its last to
+  midnight, count as gaps.
+- The current day is published as far as it goes, and is listed as revised as it fills in. A reading
+  that's dated in the future is published like any other.
+- A day is filled in late if its station has already published that date or a later one.
+- Withdrawing a reading that isn't there does nothing. To correct a reading's time, the feed
+  withdraws it and sends a new one.
+- A station that the rating server doesn't list has its days flagged `no_zero`. A 404 from either
+  server is a failure.
+- A rating is refused if it has an elevation beyond 10,000 m either way, or a flow that's negative or
+  over 10,000,000 m³/s. A level can be any size, and a wild one is flagged.
+- If state.bin is damaged, or is missing beside a revised.csv, both commands refuse to run, since
+  starting again would erase the list of revised days.
+- A second run on the same folder waits for the first.
+- A station name that a spreadsheet would run as a formula is published with a `'` before it.
