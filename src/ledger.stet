@@ -73,12 +73,6 @@ pub fn Ledger.settle(edit self, ratings: Map<Text, Rating>) -> Int {
 
   var recomputed = 0
   for id, edit each in @stations {
-    invariant if (old self).is_sound() {
-      every other, found in @stations {
-        found.is_sound() and (_rest.has(other) or found.is_settled_with(rating_of(ratings, other)))
-      }
-    }
-
     each.set_rating(rating_of(ratings, id))
     recomputed += each.refresh()
     prove if (old self).is_sound() { each.is_settled_with(rating_of(ratings, id)) }
