@@ -36,9 +36,13 @@ pub fn row(date: Date, readings: [Reading], rating: Rating) -> Row? {
       == every reading in readings { convert(date, reading, rating).conversion is :flow(_) }
   }
 
-  // A flag is one that a reading really has.
+  // A flag is one that a reading really has, and it never hides one that matters more.
   claim if result is some(found) and found.outcome is :flagged(flag) {
     any reading in readings { convert(date, reading, rating).conversion == :flagged(flag) }
+  }
+
+  claim if result is some(found) and found.outcome is :flagged(flag) {
+    every reading in readings { not hides(flag, convert(date, reading, rating).conversion) }
   }
 
   summarize(readings.map(reading => convert(date, reading, rating)))
@@ -69,6 +73,17 @@ table priority(flag: Flag) -> Int {
   :no_table    => 3
 }
 
+// Whether showing this flag would hide one that matters more. It doesn't use `priority`, so that
+// it can catch a slip there.
+pub spec fn hides(shown: Flag, conversion: Conversion) -> Bool {
+  match shown {
+    :above_table => false
+    :below_table => conversion is :flagged(:above_table)
+    :no_zero => conversion is :flagged(:above_table | :below_table)
+    :no_table => conversion is :flagged(:above_table | :below_table | :no_zero)
+  }
+}
+
 fn outcome(day: [Converted]) -> Outcome {
   require not day.is_empty()
   claim (result is :flow(_, _)) == every each in day { each.conversion is :flow(_) }
@@ -76,8 +91,16 @@ fn outcome(day: [Converted]) -> Outcome {
     any each in day { each.conversion == :flagged(flag) }
   }
 
+  claim if result is :flagged(flag) {
+    every each in day { not hides(flag, each.conversion) }
+  }
+
   var samples = List<Sample>(), flags = List<Flag>()
-  for each in day {
+  for at, each in day {
+    invariant every flag: Flag {
+      flags.has(flag) == any done in day[..at] { done.conversion == :flagged(flag) }
+    }
+
     match each.conversion {
       :flagged(flag) => flags.push(flag)
       :flow(flow) => {

@@ -45,6 +45,17 @@ test "one height beyond the table leaves the day without a flow" {
   expect outcome_on(1, [manual(7h, -1), manual(17h, 14)]) == :flagged(:above_table)
 }
 
+test "of any two flags, in either order, a day shows the one that matters more" {
+  flags = [Flag.above_table, :below_table, :no_zero, :no_table]
+  (first, second) = (each(0..4), each(0..4))
+  day = [
+    Converted { time: 7h, source: :manual, conversion: :flagged(flags[first]) },
+    Converted { time: 12h, source: :manual, conversion: :flow(500) },
+    Converted { time: 17h, source: :manual, conversion: :flagged(flags[second]) },
+  ]
+  expect outcome(day) == :flagged(flags[min(first, second)])
+}
+
 test "the longest gap decides the label" {
   var list = List.filled_by(7, i => automatic(3h * (i + 1), 5))
   expect outcome_on(1, list) == :flow(500, :good)

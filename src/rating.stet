@@ -58,6 +58,14 @@ pub spec fn is_in_force(from: Moment, until: Moment?, time: Moment) -> Bool {
   from <= time and if until is some(end) { time < end }
 }
 
+spec fn Rating.has_zero_at(self, time: Moment) -> Bool {
+  any zero in @zeros { is_in_force(zero.from, zero.until, time) }
+}
+
+spec fn Rating.has_table_at(self, time: Moment) -> Bool {
+  any table in @tables { is_in_force(table.from, table.until, time) }
+}
+
 pub fn Rating.empty() -> Rating { Rating { zeros: [], tables: [] } }
 
 fn Rating.zero_at(self, time: Moment) -> Elevation? {
@@ -87,14 +95,9 @@ pub fn Rating.convert(self, time: Moment, level: Meters) -> Conversion {
 
   claim if is_beyond_table(self, time, level) { result is :flagged(:above_table | :below_table) }
 
-  // No other zero or table ever stands in for a missing one.
-  claim if not any zero in @zeros { is_in_force(zero.from, zero.until, time) } {
-    result is :flagged(:no_zero)
-  }
-
-  claim if not any table in @tables { is_in_force(table.from, table.until, time) } {
-    result is :flagged(:no_zero | :no_table)
-  }
+  // No other zero or table ever stands in for a missing one, and the flag says which is missing.
+  claim (result is :flagged(:no_zero)) == not @has_zero_at(time)
+  claim (result is :flagged(:no_table)) == (@has_zero_at(time) and not @has_table_at(time))
 
   zero = @zero_at(time) else return :flagged(:no_zero)
   points = @points_at(time) else return :flagged(:no_table)
