@@ -2,7 +2,7 @@
 import time { Date }
 import ./calendar { SinceMidnight }
 import ./rating { Conversion, CubicMetersPerSecond, Flag, Flow, Rating, is_beyond_table }
-import ./readings { Reading, Source }
+import ./readings { Reading, Source, is_in_order }
 
 // How well a day's readings cover it.
 pub type Coverage = good | fair | poor
@@ -45,11 +45,27 @@ pub fn row(date: Date, readings: [Reading], rating: Rating) -> Row? {
     every reading in readings { not hides(flag, convert(date, reading, rating).conversion) }
   }
 
+  // The flow is the day's mean, and the label says how long its longest gap is.
+  claim if is_in_order(readings) and result is some(found) and found.outcome is :flow(flow, label) {
+    is_summary(flow, label, readings.map(reading => convert(date, reading, rating)))
+  }
+
+  // Whatever the weights are, nobody is given less or more than the river was seen to carry.
+  claim if is_in_order(readings) and result is some(found) and found.outcome is :flow(flow, _) {
+    is_within_flows(flow, readings.map(reading => convert(date, reading, rating)))
+  }
+
+  claim if result is some(found) {
+    (found.sources == :automatic) == (every reading in readings { reading.source == :automatic })
+      and (found.sources == :manual) == (every reading in readings { reading.source == :manual })
+  }
+
   summarize(readings.map(reading => convert(date, reading, rating)))
 }
 
 pub fn convert(date: Date, reading: Reading, rating: Rating) -> Converted {
   claim result.conversion == rating.convert(calendar.moment(date, reading.time), reading.level)
+  claim result.time == reading.time and result.source == reading.source
 
   conversion = rating.convert(calendar.moment(date, reading.time), reading.level)
   Converted { time: reading.time, source: reading.source, conversion }
@@ -95,34 +111,78 @@ fn outcome(day: [Converted]) -> Outcome {
     every each in day { not hides(flag, each.conversion) }
   }
 
-  var samples = List<Sample>(), flags = List<Flag>()
-  for at, each in day {
-    invariant every flag: Flag {
-      flags.has(flag) == any done in day[..at] { done.conversion == :flagged(flag) }
-    }
-
-    match each.conversion {
-      :flagged(flag) => flags.push(flag)
-      :flow(flow) => {
-        // A hand reading replaces the automatic one that was taken at the same moment.
-        if samples.last()?.time == each.time { _ = samples.pop() }
-        samples.push(Sample { time: each.time, flow })
-      }
-    }
+  claim if is_day_in_order(day) and result is :flow(flow, label) {
+    is_summary(flow, label, day) and is_within_flows(flow, day)
   }
 
-  if flags.min_by(priority) is some(flag) { return :flagged(flag) }
+  if flags_of(day).min_by(priority) is some(flag) { return :flagged(flag) }
+  samples = samples_of(day)
   :flow(mean_flow(samples), coverage(longest_gap(samples)))
+}
+
+fn flags_of(day: [Converted]) -> List<Flag> {
+  claim every flag: Flag {
+    result.has(flag) == any each in day { each.conversion == :flagged(flag) }
+  }
+
+  day.filter_map(each => if each.conversion is :flagged(flag) { flag } else { none })
+}
+
+fn samples_of(day: [Converted]) -> List<Sample> {
+  require day.all(each => each.conversion is :flow(_))
+  claim if is_day_in_order(day) { are_samples_of(result, day) }
+  claim result.is_empty() == day.is_empty()
+
+  var samples = List<Sample>()
+  for at, each in day {
+    invariant samples.last()?.time == day[..at].last()?.time
+    invariant if is_day_in_order(day) { are_samples_of(samples, day[..at]) }
+
+    :flow(flow) = each.conversion else panic("no reading is flagged")
+
+    // A hand reading replaces the automatic one that was taken at the same moment.
+    if samples.last()?.time == each.time { _ = samples.pop() }
+    samples.push(Sample { time: each.time, flow })
+  }
+
+  samples
 }
 
 // Each sample stands for the part of the day that's nearer to it than to any other, so a burst of
 // readings doesn't outweigh the rest of the day. The mean is rounded to the nearest liter a second.
 fn mean_flow(samples: [Sample]) -> Flow {
   require not samples.is_empty()
+  claim if do_times_rise(samples) { is_mean(result, samples) }
+  claim if do_times_rise(samples) {
+    (any sample in samples { sample.flow <= result })
+      and any sample in samples { result <= sample.flow }
+  }
+
+  spec least = samples.min_by(sample => sample.flow)?.flow else 0
+  spec greatest = samples.max_by(sample => sample.flow)?.flow else 0
 
   // Times are doubled, so that the point halfway between two of them is exact.
   var volume: i128 = 0, begin = 0s
   for i, sample in samples {
+    invariant if i == 0 {
+      volume == 0 and begin == 0s
+    } else {
+      previous = samples[i - 1]
+      begin.micros()
+          == (if i < samples.size {
+            previous.time.micros() + samples[i].time.micros()
+          } else {
+            2 * 24h.micros()
+          })
+        and volume
+          == doubled_volume(samples, i - 1)
+            + previous.flow.units * (begin.micros() - 2 * previous.time.micros())
+    }
+
+    invariant if do_times_rise(samples) {
+      least.units * begin.micros() <= volume <= greatest.units * begin.micros()
+    }
+
     end = if samples.get(i + 1) is some(next) { sample.time + next.time } else { 2 * 24h }
     volume += i128(sample.flow.units) * (end - begin).micros()
     begin = end
@@ -133,8 +193,21 @@ fn mean_flow(samples: [Sample]) -> Flow {
 
 // The time before the first sample and the time after the last count as gaps too.
 fn longest_gap(samples: [Sample]) -> Duration {
+  require not samples.is_empty()
+  claim every limit: Duration { (result <= limit) == has_no_gap_over(limit, samples) }
+
   var longest = 0s, previous = 0s
-  for sample in samples {
+  for at, sample in samples {
+    invariant previous == if at == 0 { 0s } else { samples[at - 1].time }
+    invariant if at == 0 { longest == 0s }
+    invariant every limit: Duration {
+      if at > 0 {
+        (longest <= limit)
+          == (samples[0].time <= limit
+            and every i in 1..at { samples[i].time - samples[i - 1].time <= limit })
+      }
+    }
+
     longest = max(longest, sample.time - previous)
     previous = sample.time
   }
@@ -144,4 +217,81 @@ fn longest_gap(samples: [Sample]) -> Duration {
 
 fn coverage(gap: Duration) -> Coverage {
   if gap <= 3h { :good } else if gap <= 12h { :fair } else { :poor }
+}
+
+// ## What a day's flow and label mean
+
+spec fn is_day_in_order(day: [Converted]) -> Bool {
+  every i in 0..day.size {
+    every j in 0..i { day[j].time < day[i].time or replaces(day[i], day[j]) }
+  }
+}
+
+spec fn replaces(by_hand: Converted, other: Converted) -> Bool {
+  by_hand.time == other.time and by_hand.source == :manual and other.source == :automatic
+}
+
+spec fn is_summary(flow: Flow, label: Coverage, day: [Converted]) -> Bool {
+  any samples: List<Sample> {
+    are_samples_of(samples, day) and is_mean(flow, samples) and is_label(label, samples)
+  }
+}
+
+// Whether these are the day's flows in order of time, without any that a hand reading replaces.
+spec fn are_samples_of(samples: [Sample], day: [Converted]) -> Bool {
+  do_times_rise(samples) and every sample: Sample {
+    samples.has(sample) == any each in day {
+      each.time == sample.time
+        and each.conversion == :flow(sample.flow)
+        and not any other in day { replaces(other, each) }
+    }
+  }
+}
+
+spec fn do_times_rise(samples: [Sample]) -> Bool {
+  every i in 0..samples.size {
+    every j in 0..i { samples[j].time < samples[i].time }
+  }
+}
+
+// Whether the flow would carry the day's volume, to the nearest liter a second. This adds up
+// trapezoids, where `mean_flow` weights each sample, so the two don't share a slip.
+spec fn is_mean(flow: Flow, samples: [Sample]) -> Bool {
+  day = 24h.micros()
+  last = samples.last() else return false
+  volume =
+    doubled_volume(samples, samples.size - 1) + 2 * last.flow.units * (day - last.time.micros())
+  -day < 2 * day * flow.units - volume <= day
+}
+
+// Twice what flows past from midnight until one sample. The flow is steady before the first sample,
+// and changes in a straight line from each to the next.
+spec fn doubled_volume(samples: [Sample], until: Int) -> Int {
+  decreases until
+
+  sample = samples.get(until) else return 0
+  if until == 0 { return 2 * sample.flow.units * sample.time.micros() }
+  previous = samples[until - 1]
+  doubled_volume(samples, until - 1)
+    + (previous.flow.units + sample.flow.units) * (sample.time.micros() - previous.time.micros())
+}
+
+spec fn is_label(label: Coverage, samples: [Sample]) -> Bool {
+  match label {
+    :good => has_no_gap_over(3h, samples)
+    :fair => has_no_gap_over(12h, samples) and not has_no_gap_over(3h, samples)
+    :poor => not has_no_gap_over(12h, samples)
+  }
+}
+
+spec fn has_no_gap_over(limit: Duration, samples: [Sample]) -> Bool {
+  samples.size > 0
+    and samples[0].time <= limit
+    and 24h - samples[samples.size - 1].time <= limit
+    and every i in 1..samples.size { samples[i].time - samples[i - 1].time <= limit }
+}
+
+spec fn is_within_flows(flow: Flow, day: [Converted]) -> Bool {
+  (any each in day { each.conversion is :flow(least) and least <= flow })
+    and any each in day { each.conversion is :flow(greatest) and flow <= greatest }
 }

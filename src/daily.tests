@@ -24,6 +24,11 @@ test "each reading stands for the part of the day that's nearest to it" {
   expect outcome_on(1, [manual(0h, 1), manual(16h, 2)]) == :flow(166.667, :poor)
 }
 
+test "a mean that's halfway between two liters a second is rounded up" {
+  expect mean_flow([Sample { time: 6h, flow: 1 }, Sample { time: 18h, flow: 1.001 }]) == 1.001
+  expect mean_flow([Sample { time: 6h, flow: 1 }, Sample { time: 18h + 1us, flow: 1.001 }]) == 1
+}
+
 test "flows are averaged, and not levels" {
   // The mean level is 10 m, which would give 1000.
   expect outcome_on(1, [manual(7h, 7), manual(17h, 13)]) == :flow(1350, :fair)

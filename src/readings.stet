@@ -19,6 +19,20 @@ pub Readings is Bytes
 // Orders readings by time, with a hand reading after an automatic one that has the same time.
 fn rank(time: SinceMidnight, source: Source) -> Int { 2 * time.micros() + Int(source) }
 
+// Whether times rise, and two readings share one only if a hand reading follows an automatic one.
+pub spec fn is_in_order(list: [Reading]) -> Bool {
+  every i in 0..list.size {
+    every j in 0..i {
+      list[j].time < list[i].time
+        or (list[j].time == list[i].time
+          and list[j].source == :automatic
+          and list[i].source == :manual)
+    }
+  }
+}
+
+pub proof fn are_kept_in_order(readings: Readings) { claim is_in_order(readings.list) }
+
 pub fn Readings.empty() -> Readings { Readings {} }
 
 // Adds or corrects a reading, or withdraws it if there's no level. Returns whether that changed
