@@ -61,6 +61,12 @@ pub fn Ledger.apply(edit self, change: Change) {
     }
   }
 
+  // A change that changes nothing leaves its own day's row in place too.
+  claim if @readings_on(change.station, change.when.date)
+      == (old self).readings_on(change.station, change.when.date) {
+    @row_on(change.station, change.when.date) == (old self).row_on(change.station, change.when.date)
+  }
+
   edit found = @stations.get_or_insert(change.station, Station.new())
   found.set_reading(change.when, change.source, change.level)
 }
@@ -70,6 +76,20 @@ pub fn Ledger.settle(edit self, ratings: Map<Text, Rating>) -> Int {
   claim if (old self).is_sound() { @is_settled(ratings) }
 
   claim every id: Text, date: Date { @readings_on(id, date) == (old self).readings_on(id, date) }
+
+  // A day is only recomputed if a correction made it stale, or its zero or table has changed.
+  claim before Station.refresh(found) {
+    any id, was in (old self).stations {
+      every date: Date {
+        found.readings_on(date) == was.readings_on(date)
+          and if found.is_stale(date) {
+            was.is_stale(date) or was.is_changed_by(rating_of(ratings, id), date)
+          }
+      }
+    }
+  }
+
+  claim result == daily.row.calls.size
 
   var recomputed = 0
   for id, edit each in @stations {

@@ -8,11 +8,14 @@ import error
 import io
 import settings
 import ./calendar
+import ./daily
 import ./feed
 import ./folder { State }
 import ./history { History }
 import ./ledger { Ledger }
+import ./rating
 import ./rating_server
+import ./station
 
 // Publishes daily river flows, from the levels at LEVELS_URL and the tables at RATINGS_URL.
 data Options { command: Command }
@@ -69,6 +72,11 @@ fn run(command: Command) {
   }
 
   claim never uses files except [folder.lock, folder.load, folder.publish]
+
+  // No day is worked out anywhere else, so the count that's printed is all of that work.
+  claim never uses rating.Rating.convert except [daily.row]
+  claim never uses daily.row except [station.Station.refresh]
+  claim never uses station.Station.refresh except [Ledger.settle]
 
   servers = configured_servers() catch e { fail Failure.bad_setting("{e}") }
   path = match command {

@@ -78,7 +78,34 @@ fn Rating.points_at(self, time: Moment) -> read Points? {
 
 // Whether both ratings have the same zero and the same table in force at this time.
 pub fn Rating.agrees_with(self, other: Rating, time: Moment) -> Bool {
+  claim result == have_same_in_force(self, other, time)
+
   @zero_at(time) == other.zero_at(time) and @points_at(time) == other.points_at(time)
+}
+
+pub spec fn have_same_in_force(a: Rating, b: Rating, time: Moment) -> Bool {
+  is_also_in_force(a, b, time) and is_also_in_force(b, a, time)
+}
+
+// Whether each zero and table that's in force in one rating is in force in the other.
+spec fn is_also_in_force(one: Rating, other: Rating, time: Moment) -> Bool {
+  has_zero = every zero in one.zeros {
+    if is_in_force(zero.from, zero.until, time) {
+      any same in other.zeros {
+        is_in_force(same.from, same.until, time) and same.elevation == zero.elevation
+      }
+    }
+  }
+
+  has_table = every table in one.tables {
+    if is_in_force(table.from, table.until, time) {
+      any same in other.tables {
+        is_in_force(same.from, same.until, time) and same.points == table.points
+      }
+    }
+  }
+
+  has_zero and has_table
 }
 
 // Converts a level that was read on the gauge at this time. The level may be anything, since a

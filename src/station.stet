@@ -3,7 +3,7 @@ import bytes { Bytes }
 import time { Date }
 import ./calendar { LocalTime }
 import ./daily { Row }
-import ./rating { Meters, Rating }
+import ./rating { Meters, Rating, have_same_in_force }
 import ./readings { Reading, Readings, Source, is_revision }
 
 // `row` is none while the day is waiting to be recomputed.
@@ -38,6 +38,18 @@ pub spec fn Station.readings_on(self, date: Date) -> [Reading] {
 }
 
 pub spec fn Station.row_on(self, date: Date) -> Row? { @days.get(date)?.row }
+
+// Whether a day has readings, and is waiting for its row.
+pub spec fn Station.is_stale(self, date: Date) -> Bool {
+  not @readings_on(date).is_empty() and @row_on(date) is none
+}
+
+// Whether this rating would put one of a day's readings under another zero or table.
+pub spec fn Station.is_changed_by(self, rating: Rating, date: Date) -> Bool {
+  any reading in @readings_on(date) {
+    not have_same_in_force(@rating, rating, calendar.moment(date, reading.time))
+  }
+}
 
 pub fn Station.new() -> Station {
   claim result.is_sound() and result.days.is_empty()
@@ -75,8 +87,8 @@ pub fn Station.set_rating(edit self, rating: Rating) {
   claim every date: Date { @readings_on(date) == (old self).readings_on(date) }
 
   // A day keeps its row unless one of its readings falls under another zero or table.
-  claim every date, day in (old self).days {
-    if not is_affected(date, day.readings.list, old @rating, rating) { @row_on(date) == day.row }
+  claim every date: Date {
+    (old self).is_changed_by(rating, date) or @row_on(date) == (old self).row_on(date)
   }
 
   if rating == @rating { return }
@@ -88,6 +100,10 @@ pub fn Station.set_rating(edit self, rating: Rating) {
 }
 
 fn is_affected(date: Date, list: [Reading], before: Rating, after: Rating) -> Bool {
+  claim result == any reading in list {
+    not have_same_in_force(before, after, calendar.moment(date, reading.time))
+  }
+
   claim if not result {
     daily.row(date, list, before) == daily.row(date, list, after)
   }
@@ -106,11 +122,20 @@ pub fn Station.refresh(edit self) -> Size {
   claim every date: Date { @readings_on(date) == (old self).readings_on(date) }
   claim @rating == old @rating
 
+  // Only stale days are worked out, once each, and the count is the work that was really done.
+  claim before daily.row(date, _, _) { (old self).is_stale(date) and daily.row(date) never called }
+  claim result == daily.row.calls.size
+
   @days.retain((_, day) => not day.readings.list.is_empty())
-  stale = @days.count((_, day) => day.row is none)
+  var recomputed: Size = 0
   for date, edit day in @days {
-    if day.row is none { day.row = daily.row(date, day.readings.list, @rating) }
+    invariant every daily.row(done, _, _) returned _ { not _rest.has(done) }
+
+    if day.row is none {
+      day.row = daily.row(date, day.readings.list, @rating)
+      recomputed += 1
+    }
   }
 
-  stale
+  recomputed
 }

@@ -26,6 +26,20 @@ test "a correction recomputes its own day, and a repeat recomputes nothing" {
   expect station.refresh() == 0
 }
 
+test "a day that nothing affects is never worked out again" {
+  // No reading gives this row, so it's only still there if its day was left alone.
+  planted = Row { outcome: :flow(7, :good), sources: :mixed }
+  var station = station_in_march(), revised = sample_rating()
+  for _, edit day in station.days { day.row = planted }
+
+  station.read_by_hand("03-02T07:00", 6)
+  station.read_by_hand("03-03T07:00", 5)
+  revised.tables[1].until = at("03-31T00:00")
+  station.set_rating(revised)
+  expect station.refresh() == 2
+  expect station.days.filter((_, day) => day.row != planted).keys() == [march(2), march(31)]
+}
+
 test "a day disappears with its last reading" {
   var station = station_in_march()
   station.read_by_hand("03-02T07:00", none)
