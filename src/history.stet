@@ -23,50 +23,147 @@ pub fn History.new() -> History { History { revisions: [], published_through: Ma
 // Adds a revision if going from one set of rows to the other revises any day, and returns how many
 // days it revises.
 pub fn History.record(edit self, before: Rows, after: Rows, today: Date) -> Size {
-  claim if result == 0 {
-    @revisions == old @revisions and lists_changes([], before, after)
-  } else {
-    @revisions.size == (old @revisions).size + 1
-      and @revisions[..@revisions.size - 1] == old @revisions
-      and lists_changes(@revisions[@revisions.size - 1].days, before, after)
-  }
+  claim is_recorded(old self, self, before, after)
+  claim result
+    == if @revisions == old @revisions { 0 } else { @revisions[@revisions.size - 1].days.size }
 
   days = revised_days(before, after, @published_through)
-  for (id, date), _ in after {
-    edit last = @published_through.get_or_insert(id, date)
-    last = max(last, date)
-  }
-
+  advance(edit @published_through, after)
   if not days.is_empty() { @revisions.push(Revision { made_on: today, days }) }
   days.size
 }
 
-// Whether the list has every published day that changed or disappeared, and only true changes.
-pub spec fn lists_changes(days: [RevisedDay], before: Rows, after: Rows) -> Bool {
-  is_complete = every key, row in before {
-    after.get(key) == row or any day in days { (day.station, day.date) == key }
+fn advance(edit published_through: Map<Text, Date>, rows: Rows) {
+  claim is_advanced(old published_through, published_through, rows)
+
+  for (id, date), _ in rows {
+    invariant every other: Text, day: Date {
+      is_late(published_through, other, day)
+        == (is_late(old published_through, other, day)
+          or any key, _ in rows { not _rest.has(key) and key.0 == other and day <= key.1 })
+    }
+
+    edit last = published_through.get_or_insert(id, date)
+    last = max(last, date)
+  }
+}
+
+// Whether going from one history to the other records just this change of rows, and forgets
+// nothing.
+pub spec fn is_recorded(was: History, now: History, before: Rows, after: Rows) -> Bool {
+  is_listed = if now.revisions == was.revisions {
+    lists_changes([], before, after, was.published_through)
+  } else {
+    now.revisions.size == was.revisions.size + 1
+      and now.revisions[..was.revisions.size] == was.revisions
+      and not now.revisions[was.revisions.size].days.is_empty()
+      and lists_changes(
+        now.revisions[was.revisions.size].days,
+        before,
+        after,
+        was.published_through,
+      )
+  }
+
+  is_listed and is_advanced(was.published_through, now.published_through, after)
+}
+
+// Whether the dates that now count as late are those that did, and those up to one of these rows.
+spec fn is_advanced(was: Map<Text, Date>, now: Map<Text, Date>, rows: Rows) -> Bool {
+  every id: Text, date: Date {
+    is_late(now, id, date)
+      == (is_late(was, id, date) or any key, _ in rows { key.0 == id and date <= key.1 })
+  }
+}
+
+// Whether the station has already published this date or a later one.
+spec fn is_late(published_through: Map<Text, Date>, id: Text, date: Date) -> Bool {
+  published_through.get(id) is some(last) and date <= last
+}
+
+// Whether the list has every published day that changed or disappeared and every late one, once
+// each and with their true values, and has no other day.
+spec fn lists_changes(
+  days: [RevisedDay],
+  before: Rows,
+  after: Rows,
+  published_through: Map<Text, Date>,
+) -> Bool {
+  is_complete = every key, row in before { after.get(key) == row or is_on(days, key) }
+
+  has_late_days = every key, _ in after {
+    if not before.has(key) and is_late(published_through, key.0, key.1) { is_on(days, key) }
   }
 
   is_truthful = every day in days {
-    day.before == before.get((day.station, day.date))
-      and day.after == after.get((day.station, day.date))
-      and day.before != day.after
+    is_true_change(day, before, after)
+      and (day.before is not none or is_late(published_through, day.station, day.date))
   }
 
-  is_complete and is_truthful
+  is_complete and has_late_days and is_truthful and has_no_repeats(days)
+}
+
+spec fn is_true_change(day: RevisedDay, before: Rows, after: Rows) -> Bool {
+  day.before == before.get((day.station, day.date))
+    and day.after == after.get((day.station, day.date))
+    and day.before != day.after
+}
+
+spec fn is_on(days: [RevisedDay], key: (Text, Date)) -> Bool {
+  any day in days { (day.station, day.date) == key }
+}
+
+spec fn has_no_repeats(days: [RevisedDay]) -> Bool {
+  every i in 0..days.size {
+    every j in 0..i {
+      days[i].station != days[j].station or days[i].date != days[j].date
+    }
+  }
 }
 
 fn revised_days(before: Rows, after: Rows, published_through: Map<Text, Date>) -> List<RevisedDay> {
-  claim lists_changes(result, before, after)
+  claim lists_changes(result, before, after, published_through)
+
+  changed_days(before, after) + late_days(before, after, published_through)
+}
+
+fn changed_days(before: Rows, after: Rows) -> List<RevisedDay> {
+  claim has_no_repeats(result)
+  claim every key, row in before { after.get(key) == row or is_on(result, key) }
+  claim every day in result {
+    is_true_change(day, before, after) and day.before is not none
+  }
 
   var days = List<RevisedDay>()
   for key, row in before {
+    invariant has_no_repeats(days)
+    invariant every day in days { not _rest.has((day.station, day.date)) }
+
     if after.get(key) != row {
       days.push(RevisedDay { station: key.0, date: key.1, before: row, after: after.get(key) })
     }
   }
 
+  days
+}
+
+fn late_days(before: Rows, after: Rows, published_through: Map<Text, Date>) -> List<RevisedDay> {
+  claim has_no_repeats(result)
+  claim every key, _ in after {
+    if not before.has(key) and is_late(published_through, key.0, key.1) { is_on(result, key) }
+  }
+
+  claim every day in result {
+    is_true_change(day, before, after)
+      and day.before is none
+      and is_late(published_through, day.station, day.date)
+  }
+
+  var days = List<RevisedDay>()
   for key, row in after {
+    invariant has_no_repeats(days)
+    invariant every day in days { not _rest.has((day.station, day.date)) }
+
     if not before.has(key) and published_through.get(key.0) is some(last) and key.1 <= last {
       days.push(RevisedDay { station: key.0, date: key.1, before: none, after: row })
     }

@@ -1,0 +1,28 @@
+import ./helpers { march }
+
+const steady = Row { outcome: :flow(500, :good), sources: :manual }
+
+// Records going from one set of days at Obidos to another, and returns those that it lists.
+fn History.listed(edit self, before: [Date], after: [Date]) -> List<Date> {
+  station: Text = "obidos"
+  rows_before = Map.of(before, date => ((station, date), steady))
+  rows_after = Map.of(after, date => ((station, date), steady))
+  if @record(rows_before, rows_after, march(31)) == 0 { return [] }
+  @revisions[@revisions.size - 1].days.map(day => day.date)
+}
+
+test "a day is late if its own station has reached it, in whatever order the rows come" {
+  var history = History.new()
+  expect history.record(Map(), Map.of_pairs([(("tefe", march(20)), steady)]), march(31)) == 0
+  expect history.listed([], [march(5), march(1)]).is_empty()
+  expect history.listed([march(5), march(1)], [march(6), march(5), march(4), march(1)])
+    == [march(4)]
+}
+
+test "a day far in the future makes each new day late, even once it's withdrawn" {
+  future = Date.of(2999, 1, 1) else panic("that's a date")
+  var history = History.new()
+  expect history.listed([], [future]).is_empty()
+  expect history.listed([future], []) == [future]
+  expect history.listed([], [march(1)]) == [march(1)]
+}
