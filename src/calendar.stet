@@ -23,3 +23,14 @@ pub fn local_time(instant: Moment) -> LocalTime? {
   date = Date.from_day_number(try time.DayNumber.of(days))
   LocalTime { date, since_midnight: since_epoch - 24h * days }
 }
+
+// No moment is on two days, or at two times of one day.
+pub proof fn moments_differ(
+  date: Date,
+  since_midnight: SinceMidnight,
+  other_date: Date,
+  other_time: SinceMidnight,
+) {
+  claim (moment(date, since_midnight) == moment(other_date, other_time))
+    == (date == other_date and since_midnight == other_time)
+}

@@ -14,13 +14,19 @@ fn page(latest: Int, entries: [Text], name: Str = "main") -> Text {
   json.object().put("feed", name).put("latest", latest).raw_list("changes", entries).finish()
 }
 
-fn follow_pages(start: Position, pages: [Text]) -> (Position, List<Change>) {
+fn follow_pages(start: Position, pages: [Text]) -> (Position, Ledger) {
   var http = web.FakeHttp { replies: pages.map(body => web.reply(200, body)) }
-  var changes = List<Change>()
+  var followed = Ledger.new()
   with Http = edit http {
-    position = at("https://levels.example").follow(start, change => changes.push(change))
-    (position, changes)
+    position = at("https://levels.example").follow(start, edit followed)
+    (position, followed)
   }
+}
+
+fn ledger_after(changes: [Change]) -> Ledger {
+  var expected = Ledger.new()
+  for change in changes { expected.apply(change) }
+  expected
 }
 
 fn refusal(pages: [Text]) -> Text {
@@ -35,11 +41,15 @@ fn refusal(pages: [Text]) -> Text {
 }
 
 test "readings and withdrawals come in order, across pages and gaps in the numbers" {
-  (position, changes) = follow_pages(Position {}, [page(7, [reading(1)]), page(7, [withdrawal(7)])])
+  (position, followed) =
+    follow_pages(Position {}, [page(7, [reading(1)]), page(7, [withdrawal(7)])])
   when = calendar.LocalTime { date: march(1), since_midnight: 7h }
   added = Change { station: "obidos", when, source: :manual, level: 5.25 }
-  expect changes == [added, Change { ..added, level: none }]
+  expect followed == ledger_after([added, Change { ..added, level: none }])
   expect position == Position { feed: "main", sequence: 7 }
+
+  (_, restored) = follow_pages(Position {}, [page(7, [withdrawal(1)]), page(7, [reading(7)])])
+  expect restored == ledger_after([added]) and restored != followed
 }
 
 test "a feed that keeps growing is read only as far as it first reached" {

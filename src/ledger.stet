@@ -5,7 +5,7 @@ import time { Date }
 import ./calendar { LocalTime }
 import ./daily { Row }
 import ./rating { Meters, Rating }
-import ./readings { Reading, Source, is_revision }
+import ./readings { Reading, Source, is_in_order, is_revision }
 import ./station { Station }
 
 // One entry of the feed. It adds or corrects a reading, or withdraws it if there's no level.
@@ -26,6 +26,8 @@ pub spec fn Ledger.is_sound(self) -> Bool {
 }
 
 pub spec fn Ledger.readings_on(self, id: Text, date: Date) -> [Reading] {
+  claim is_in_order(result)
+
   if @stations.get(id) is some(found) { found.readings_on(date) } else { [] }
 }
 
@@ -46,18 +48,28 @@ pub fn Ledger.new() -> Ledger {
 
 pub fn Ledger.station_ids(self) -> List<Text> { @stations.keys() }
 
+// Whether the reading that the change names is as it says, and all the others are as they were.
+pub spec fn is_applied(was: Ledger, now: Ledger, change: Change) -> Bool {
+  every id: Text, date: Date {
+    if id == change.station and date == change.when.date {
+      is_revision(
+        was.readings_on(id, date),
+        now.readings_on(id, date),
+        change.when.since_midnight,
+        change.source,
+        change.level,
+      )
+    } else {
+      now.readings_on(id, date) == was.readings_on(id, date)
+    }
+  }
+}
+
 pub fn Ledger.apply(edit self, change: Change) {
-  claim is_revision(
-    (old self).readings_on(change.station, change.when.date),
-    @readings_on(change.station, change.when.date),
-    change.when.since_midnight,
-    change.source,
-    change.level,
-  )
+  claim is_applied(old self, self, change)
   claim every id: Text, date: Date {
     if id != change.station or date != change.when.date {
-      @readings_on(id, date) == (old self).readings_on(id, date)
-        and @row_on(id, date) == (old self).row_on(id, date)
+      @row_on(id, date) == (old self).row_on(id, date)
     }
   }
 
@@ -143,20 +155,8 @@ fn add_rows(edit rows: Rows, id: Text, from: Station) {
   }
 }
 
-// ## Updating gives the same rows as rebuilding
-// Take two ledgers that follow one feed, and let one of them stop at any points to be settled with
-// any ratings. Settling leaves readings alone, so by the first lemma they always have the same
-// readings. By the second they have the same rows, once both are settled with the same ratings.
-
-spec fn have_same_readings(a: Ledger, b: Ledger) -> Bool {
+pub spec fn have_same_readings(a: Ledger, b: Ledger) -> Bool {
   every id: Text, date: Date { a.readings_on(id, date) == b.readings_on(id, date) }
-}
-
-pub fn stay_in_step(edit a: Ledger, edit b: Ledger, change: Change) {
-  claim if have_same_readings(old a, old b) { have_same_readings(a, b) }
-
-  a.apply(change)
-  b.apply(change)
 }
 
 pub proof fn same_readings_give_same_rows(a: Ledger, b: Ledger, ratings: Map<Text, Rating>) {

@@ -45,10 +45,7 @@ fn configured_servers() -> Servers {
 
 // Applies all that's new on both servers, and returns how many days that recomputed.
 fn catch_up(servers: Servers, edit state: State) -> Int {
-  state.position = servers.levels.follow(
-    state.position,
-    change => state.ledger.apply(change),
-  ) catch e {
+  state.position = servers.levels.follow(state.position, edit state.ledger) catch e {
     fail match e {
       feed.Replaced(_) => Failure.server("the feed was replaced or rewound, so run a rebuild")
       error.Error(reason) => Failure.server("can't read the feed: {reason}")

@@ -31,7 +31,15 @@ pub spec fn is_in_order(list: [Reading]) -> Bool {
   }
 }
 
-pub proof fn are_kept_in_order(readings: Readings) { claim is_in_order(readings.list) }
+// A set of readings has only one order, so it doesn't matter which of them arrived first.
+pub proof fn same_members_are_equal(a: [Reading], b: [Reading]) {
+  require is_in_order(a),
+    is_in_order(b),
+    every reading: Reading { a.has(reading) == b.has(reading) }
+  claim a == b
+
+  same_members_sorted(a, b, (x, y) => rank(x.time, x.source) < rank(y.time, y.source))
+}
 
 pub fn Readings.empty() -> Readings { Readings {} }
 

@@ -4,7 +4,7 @@ import time { Date }
 import ./calendar { LocalTime }
 import ./daily { Row }
 import ./rating { Meters, Rating, have_same_in_force }
-import ./readings { Reading, Readings, Source, is_revision }
+import ./readings { Reading, Readings, Source, is_in_order, is_revision }
 
 // `row` is none while the day is waiting to be recomputed.
 pub data Day { readings: Readings, row: Row? }
@@ -34,6 +34,8 @@ pub spec fn Station.is_settled_with(self, rating: Rating) -> Bool {
 }
 
 pub spec fn Station.readings_on(self, date: Date) -> [Reading] {
+  claim is_in_order(result)
+
   if @days.get(date) is some(day) { day.readings.list } else { [] }
 }
 
