@@ -18,14 +18,38 @@ pub fn at(url: Url) -> RatingServer {
 // Fetches the ratings of those of the stations that have one. Only the server's index can say that
 // a station has none. If a 404 could, a mistyped address would blank every published flow.
 pub fn RatingServer.ratings(self, ids: [Text]) -> Map<Text, Rating> {
-  listed = Set.of(@api.get_json<Index>("/stations").stations)
-  fetched = tasks.map(ids.filter(id => listed.has(id)), max_tasks: max_calls_at_once, id => {
-    found = @api.get_json<Rating>("/rating?station={id}") catch e {
-      fail error.other("station {id}: {e}")
+  claim every served: Map<Text, Rating> {
+    if succeeds and was_served(served) {
+      every id in ids { result.get(id) == served.get(id) }
     }
+  }
 
-    (id, found)
-  })
+  listed = Set.of(@fetch_index())
+  wanted = ids.filter(id => listed.has(id))
+  prove every served: Map<Text, Rating> {
+    if was_served(served) {
+      every id in ids { wanted.has(id) == served.has(id) }
+    }
+  }
+
+  fetched = tasks.map(wanted, max_tasks: max_calls_at_once, id => (id, @fetch_rating(id)))
+  prove every i, id in wanted { fetched[i].0 == id }
+  prove every pair in fetched {
+    any RatingServer.fetch_rating(_, id) returned found { id == pair.0 and found == pair.1 }
+  }
 
   Map.of_pairs(fetched)
+}
+
+fn RatingServer.fetch_index(self) -> List<Text> { @api.get_json<Index>("/stations").stations }
+
+fn RatingServer.fetch_rating(self, id: Text) -> Rating {
+  @api.get_json<Rating>("/rating?station={id}") catch e { fail error.other("station {id}: {e}") }
+}
+
+// Whether all that the server has said so far agrees with these ratings.
+pub spec fn was_served(ratings: Map<Text, Rating>) -> Bool {
+  (every RatingServer.fetch_index(_) returned listed {
+    every id: Text { listed.has(id) == ratings.has(id) }
+  }) and every RatingServer.fetch_rating(_, id) returned found { ratings.get(id) == found }
 }
