@@ -13,7 +13,14 @@ import ./report
 pub data State { position: feed.Position, ledger: Ledger, history: History }
 pub State is Bytes { is_saved = true }
 
+// Whether it has the log's readings up to its position, and no row that they wouldn't give.
+pub spec fn State.follows(self, log: [feed.Entry]) -> Bool {
+  @ledger.is_sound() and feed.has_readings_of(@ledger, log, @position.sequence)
+}
+
 pub fn State.new() -> State {
+  claim every log: List<feed.Entry> { result.follows(log) }
+
   State { position: feed.Position {}, ledger: Ledger.new(), history: History.new() }
 }
 

@@ -25,6 +25,8 @@ pub spec fn Ledger.is_sound(self) -> Bool {
   every _, each in @stations { each.is_sound() }
 }
 
+pub spec fn Ledger.has_station(self, id: Text) -> Bool { @stations.has(id) }
+
 pub spec fn Ledger.readings_on(self, id: Text, date: Date) -> [Reading] {
   claim is_in_order(result)
 
@@ -42,11 +44,16 @@ pub spec fn Ledger.is_settled(self, ratings: Map<Text, Rating>) -> Bool {
 
 pub fn Ledger.new() -> Ledger {
   claim result.is_sound()
+  claim every id: Text, date: Date { result.readings_on(id, date).is_empty() }
 
   Ledger { stations: Map() }
 }
 
-pub fn Ledger.station_ids(self) -> List<Text> { @stations.keys() }
+pub fn Ledger.station_ids(self) -> List<Text> {
+  claim every id: Text { result.has(id) == @has_station(id) }
+
+  @stations.keys()
+}
 
 // Whether the reading that the change names is as it says, and all the others are as they were.
 pub spec fn is_applied(was: Ledger, now: Ledger, change: Change) -> Bool {
@@ -86,6 +93,7 @@ pub fn Ledger.apply(edit self, change: Change) {
 // Brings every row up to date with these ratings, and returns how many days it recomputed.
 pub fn Ledger.settle(edit self, ratings: Map<Text, Rating>) -> Int {
   claim if (old self).is_sound() { @is_settled(ratings) }
+  claim every id: Text { @has_station(id) == (old self).has_station(id) }
 
   claim every id: Text, date: Date { @readings_on(id, date) == (old self).readings_on(id, date) }
 
@@ -162,4 +170,18 @@ pub spec fn have_same_readings(a: Ledger, b: Ledger) -> Bool {
 pub proof fn same_readings_give_same_rows(a: Ledger, b: Ledger, ratings: Map<Text, Rating>) {
   require have_same_readings(a, b), a.is_settled(ratings), b.is_settled(ratings)
   claim every id: Text, date: Date { a.row_on(id, date) == b.row_on(id, date) }
+}
+
+// The ratings of stations that have sent nothing don't matter, so they needn't be fetched.
+pub proof fn other_ratings_are_ignored(
+  ledger: Ledger,
+  fetched: Map<Text, Rating>,
+  served: Map<Text, Rating>,
+) {
+  require ledger.is_settled(fetched)
+  require every id: Text {
+    if ledger.has_station(id) { fetched.get(id) == served.get(id) }
+  }
+
+  claim ledger.is_settled(served)
 }

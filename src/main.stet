@@ -11,9 +11,9 @@ import ./calendar
 import ./daily
 import ./feed
 import ./folder { State }
-import ./history { History }
+import ./history { History, is_recorded }
 import ./ledger { Ledger }
-import ./rating
+import ./rating { Rating }
 import ./rating_server
 import ./station
 
@@ -45,6 +45,15 @@ fn configured_servers() -> Servers {
 
 // Applies all that's new on both servers, and returns how many days that recomputed.
 fn catch_up(servers: Servers, edit state: State) -> Int {
+  claim every log: List<feed.Entry>, served: Map<Text, Rating> {
+    if succeeds and were_served(log, served) and (old state).follows(log) {
+      is_up_to_date(state, log, served)
+    }
+  }
+
+  claim identical(state.history, (old state).history)
+  claim if succeeds { result == daily.row.calls.size }
+
   state.position = servers.levels.follow(state.position, edit state.ledger) catch e {
     fail match e {
       feed.Replaced(_) => Failure.server("the feed was replaced or rewound, so run a rebuild")
@@ -56,7 +65,16 @@ fn catch_up(servers: Servers, edit state: State) -> Int {
     fail Failure.server("can't get the ratings: {e}")
   }
 
-  state.ledger.settle(ratings)
+  recomputed = state.ledger.settle(ratings)
+  prove every served: Map<Text, Rating> {
+    if rating_server.was_served(served) and (old state).ledger.is_sound() {
+      state.ledger.is_settled(served)
+    }
+  } by {
+    ledger.other_ratings_are_ignored(state.ledger, ratings, served)
+  }
+
+  recomputed
 }
 
 fn run(command: Command) {
@@ -66,6 +84,26 @@ fn run(command: Command) {
       and rating_server.RatingServer.ratings returned _
       and Ledger.settle returned _
       and History.record returned _
+  }
+
+  // What's published depends only on what the servers hold, whether it's an update or a rebuild.
+  claim before folder.publish(_, state) {
+    last folder.load returned saved and every log: List<feed.Entry>, served: Map<Text, Rating> {
+      if were_served(log, served) and (command is :rebuild(_) or saved.follows(log)) {
+        is_up_to_date(state, log, served)
+      }
+    }
+  }
+
+  // The list of revised days is kept, and gets the changes from the saved rows to the new ones.
+  claim before folder.publish(_, state) {
+    last folder.load returned saved
+      and is_recorded(saved.history, state.history, saved.ledger.rows(), state.ledger.rows())
+  }
+
+  // An update carries on from the saved rows, and never starts again.
+  claim before catch_up(_, state) {
+    command is :rebuild(_) or (last folder.load returned saved and identical(state, saved))
   }
 
   claim never uses files except [folder.lock, folder.load, folder.publish]
@@ -104,4 +142,30 @@ fn main() -> u8 {
   }
 
   0
+}
+
+// ## Updating gives the same rows as rebuilding
+// A new state follows any log, and `run` only publishes one that follows it and is up to date. So
+// by this lemma, it makes no difference how many runs it took to reach a place in the feed.
+
+spec fn were_served(log: [feed.Entry], ratings: Map<Text, Rating>) -> Bool {
+  feed.was_served(log) and rating_server.was_served(ratings)
+}
+
+spec fn is_up_to_date(state: State, log: [feed.Entry], ratings: Map<Text, Rating>) -> Bool {
+  state.follows(log) and state.ledger.is_settled(ratings)
+}
+
+pub proof fn updating_matches_rebuilding(
+  updated: State,
+  rebuilt: State,
+  log: [feed.Entry],
+  ratings: Map<Text, Rating>,
+) {
+  require is_up_to_date(updated, log, ratings), is_up_to_date(rebuilt, log, ratings)
+  require updated.position.sequence == rebuilt.position.sequence
+  claim updated.ledger.rows() == rebuilt.ledger.rows()
+
+  feed.same_log_gives_same_readings(updated.ledger, rebuilt.ledger, log, updated.position.sequence)
+  ledger.same_readings_give_same_rows(updated.ledger, rebuilt.ledger, ratings)
 }
