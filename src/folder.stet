@@ -33,6 +33,14 @@ pub fn lock(folder: Path) -> io.Lock {
 }
 
 pub fn load(folder: Path) -> State {
+  // It only starts afresh if neither the state nor the list of revised days is there.
+  claim if succeeds {
+    (any io.read(_, _) returned saved { decode(saved) is some(state) and identical(result, state) })
+      or (io.read failed io.Error { reason: :missing, .. }
+        and io.exists returned false
+        and identical(result, State.new()))
+  }
+
   path: Path = "{folder}/state.bin"
   saved = io.read(path) catch io.Error { reason: :missing, .. } {
     // Starting again here would erase the list of revised days.
@@ -49,6 +57,17 @@ pub fn load(folder: Path) -> State {
 // The state goes first, so a run that's cut short after it is finished by the next one. The flows
 // go last, so nobody sees a changed flow that isn't on the list yet.
 pub fn publish(folder: Path, state: State) {
+  claim before io.save(_, contents, _) {
+    io.save never failed and match io.save.calls.size {
+      0 => contents == encode(state)
+      1 => contents == report.revised(state.history.revisions).bytes
+      else => contents == report.flows(state.ledger.rows()).bytes
+    }
+  }
+
+  claim if succeeds { io.save.calls.size == 3 and io.save never failed }
+  claim never uses files except [io.save]
+
   io.save("{folder}/state.bin", encode(state))
   io.save("{folder}/revised.csv", report.revised(state.history.revisions))
   io.save("{folder}/flows.csv", report.flows(state.ledger.rows()))
@@ -65,4 +84,13 @@ fn decode(saved: [u8]) -> State? {
   body = try saved.slice(0, saved.size - checksum_size)
   if saved.le32(body.size) != crc.crc32(0, body) { return none }
   bytes.try_decode<State>(body)
+}
+
+// The next run begins with just the state that this one saved.
+pub proof fn state_reads_back(state: State) {
+  claim if encode(state) returns saved {
+    if decode(saved) returns found { found is some(loaded) and identical(loaded, state) }
+  }
+
+  maps_go_by_entries()
 }
