@@ -8,7 +8,7 @@ import server/scenarios {
   set_peer_behavior, write_file,
 }
 import ./helpers { at, sample_rating_json }
-import ./model { Level, Model, Site, Slot, Survey }
+import ./model { Lag, Level, Model, Site, Slot, Survey }
 import ./rating
 
 with scenarios
@@ -355,17 +355,20 @@ test "two runs at once act as if one ran after the other" {
 
 // ## Against the model
 
-// `correct` picks one of the readings that stand, since a random slot would seldom have one.
+// `correct` and `read_again` pick one of the readings that stand, since a random slot would seldom
+// have one. `read_again` takes another reading at the same moment, in the other way.
 type Step =
   | read(Slot, Level)
-  | read_all_day(Site, Level)
+  | read_all_day(Site, Level, List<Lag>)
+  | read_again(pick: u8, Level)
   | correct(pick: u8, Level?)
   | survey(Site, Survey?)
   | update
 
 fn send_level(edit world: Model, slot: Slot, level: Level?) {
   source = if slot.is_manual { "manual" } else { "automatic" }
-  Peers.send(slot.site.name, model.moment(slot.tick), source, level.map(n => rating.Meters(n)))
+  meters = level.map(found => rating.Meters.units(found.total()))
+  Peers.send(slot.site.name, model.moment(slot.time()), source, meters)
   if level is some(n) { world.levels[slot] = n } else { _ = world.levels.swap_remove(slot) }
 }
 
@@ -409,8 +412,13 @@ test "every update matches the model, and the last matches a rebuild" (
     for step in steps + [Step.update] {
       match step {
         :read(slot, level) => send_level(edit world, slot, level)
-        :read_all_day(site, level) => for tick in 12..24 {
-          send_level(edit world, Slot { site, tick, is_manual: false }, level)
+        :read_all_day(site, level, lags) => for tick in 12..24 {
+          lag = lags.get(tick - 12) else Lag.prompt
+          send_level(edit world, Slot { site, tick, lag, is_manual: false }, level)
+        }
+        :read_again(pick, level) => if not world.levels.is_empty() {
+          slot = world.levels.keys()[Int(pick) % world.levels.size]
+          send_level(edit world, Slot { ..slot, is_manual: not slot.is_manual }, level)
         }
         :correct(pick, level) => if not world.levels.is_empty() {
           send_level(edit world, world.levels.keys()[Int(pick) % world.levels.size], level)

@@ -1,50 +1,116 @@
 // A slow and obvious version of the whole program, for a world of two stations and three days.
-// Times are even hours after the midnight that begins 2026-03-01. It calls none of the real code.
+// Times are seconds after the midnight that begins 2026-03-01, lengths are millimeters, and flows
+// are liters a second. It calls none of the real code.
 import json
 import ./helpers { at }
 
+const seconds_a_day = 86_400
+
 pub type Site = obidos | tefe
 pub type Tick = Int where 0 <= it < 36  // Two hours each.
-pub type Level = Int where 0 <= it <= 9
 pub type Shift = Int where 0 <= it <= 2
 
-pub data Slot { site: Site, tick: Tick, is_manual: Bool }
+// How long after a tick a reading is taken. There are few, so that times tie and gaps fall on both
+// sides of each limit.
+pub table Lag | seconds: Int {
+  prompt      | 0
+  one_second  | 1
+  uneven      | 2233
+  one_hour    | 3600
+  last        | 7199
+}
 
-// The gauge's zero is 0 m until it's moved. A table gives 100 m3/s for each meter from 1 m to 9 m,
-// until the next one gives 300 for each meter from 0 m to 8 m.
-pub data Survey { moved_at: Tick, new_zero: Shift, shifted_at: Tick, has_second_table: Bool }
+pub data Slot { site: Site, tick: Tick, lag: Lag, is_manual: Bool }
+
+pub type WholeMeters = Int where 0 <= it <= 9
+pub type Millimeters = Int where 0 <= it <= 999
+pub data Level { meters: WholeMeters, millimeters: Millimeters }
+
+pub type Curve = first | second | second_revised
+
+// The gauge's zero is 0 m until it's moved, and the new one may be surveyed only some ticks later.
+// The first table holds until the riverbed shifts.
+pub data Survey {
+  moved_at: Tick,
+  unsurveyed_for: Shift,
+  new_zero: Shift,
+  zero_millimeters: Millimeters,
+  shifted_at: Tick,
+  next_curve: Curve?,
+}
 
 pub data Model { levels: Map<Slot, Level> = Map(), surveys: Map<Site, Survey> = Map() }
 
-pub fn moment(tick: Int) -> Moment { at("03-01T00:00") + 2h * tick }
+pub fn Slot.time(self) -> Int { 7200 * @tick + @lag.seconds }
+
+// The station and date, as they're published.
+pub fn Slot.day(self) -> Text { "{@site.name},2026-03-0{@time() / seconds_a_day + 1}" }
+
+pub fn Level.total(self) -> Int { 1000 * @meters + @millimeters }
+
+pub fn moment(time: Int) -> Moment { at("03-01T00:00") + 1s * time }
+
+fn thousandths(number: Int) -> Text { "{number / 1000}.{(number % 1000).zero_pad(3)}" }
+
+// Each point's height and flow.
+fn Curve.points(self) -> List<(Int, Int)> {
+  match self {
+    :first => [(1000, 100_000), (2500, 180_500), (6125, 700_001), (9000, 900_000)]
+    :second => [(0, 0), (2, 1), (3000, 450_000), (5000, 450_000), (8000, 2_400_000)]
+    :second_revised => [(0, 0), (2, 1), (3000, 450_000), (5000, 450_000), (11_000, 250_000_007)]
+  }
+}
+
+fn Curve.json(self) -> Text {
+  points = @points().map(((height, flow)) => {
+    "\{\"height\": {thousandths(height)}, \"flow\": {thousandths(flow)}}"
+  })
+
+  "\"points\": [{points.join(", ")}]"
+}
+
+fn Survey.moved_zero(self) -> Int { 1000 * @new_zero + @zero_millimeters }
 
 pub fn Survey.json(self) -> Text {
   from = `"from": "2020-01-01T00:00:00Z"`
+  surveyed = moment(7200 * (@moved_at + @unsurveyed_for))
   zeros = [
-    "\{{from}, \"until\": \"{moment(@moved_at)}\", \"elevation\": 0}",
-    "\{\"from\": \"{moment(@moved_at)}\", \"elevation\": {@new_zero}}",
+    "\{{from}, \"until\": \"{moment(7200 * @moved_at)}\", \"elevation\": 0}",
+    "\{\"from\": \"{surveyed}\", \"elevation\": {thousandths(@moved_zero())}}",
   ]
-  first = `"points": [{"height": 1, "flow": 100}, {"height": 9, "flow": 900}]`
-  second = `"points": [{"height": 0, "flow": 0}, {"height": 8, "flow": 2400}]`
-  var tables: List<Text> = ["\{{from}, \"until\": \"{moment(@shifted_at)}\", {first}}"]
-  if @has_second_table {
-    tables.push("\{\"from\": \"{moment(@shifted_at)}\", {second}}")
-  }
-
+  shifted = moment(7200 * @shifted_at)
+  var tables: List<Text> = ["\{{from}, \"until\": \"{shifted}\", {Curve.first.json()}}"]
+  if @next_curve is some(curve) { tables.push("\{\"from\": \"{shifted}\", {curve.json()}}") }
   json.object().raw_list("zeros", zeros).raw_list("tables", tables).finish()
+}
+
+fn Model.zero(self, slot: Slot) -> Int? {
+  survey = try @surveys.get(slot.site)
+  if slot.tick < survey.moved_at { return 0 }
+  if slot.tick < survey.moved_at + survey.unsurveyed_for { none } else { survey.moved_zero() }
+}
+
+fn Model.curve(self, slot: Slot) -> Curve? {
+  survey = try @surveys.get(slot.site)
+  if slot.tick < survey.shifted_at { Curve.first } else { survey.next_curve }
 }
 
 type Answer = flow(Int) | flag(Text)
 
-fn Model.answer(self, slot: Slot) -> Answer {
-  survey = @surveys.get(slot.site) else return :flag("no_zero")
-  height = @levels[slot] + if slot.tick >= survey.moved_at { survey.new_zero } else { 0 }
-  is_second = slot.tick >= survey.shifted_at
-  if is_second and not survey.has_second_table { return :flag("no_table") }
+fn rounded(amount: Int, divisor: Int) -> Int {
+  amount / divisor + if 2 * (amount % divisor) >= divisor { 1 } else { 0 }
+}
 
-  (low, high, slope) = if is_second { (0, 8, 300) } else { (1, 9, 100) }
-  if height > high { return :flag("above_table") }
-  if height < low { :flag("below_table") } else { :flow(height * slope) }
+fn Model.answer(self, slot: Slot) -> Answer {
+  zero = @zero(slot) else return :flag("no_zero")
+  curve = @curve(slot) else return :flag("no_table")
+  height = zero + @levels[slot].total()
+  points = curve.points()
+  (high, high_flow) =
+    points.first_where(point => point.0 >= height) else return :flag("above_table")
+  (low, low_flow) = points.last_where(point => point.0 <= height) else return :flag("below_table")
+  if low == high { return :flow(low_flow) }
+  :flow(rounded(low_flow * (high - height) + high_flow * (height - low), high - low))
 }
 
 fn Model.flow_and_quality(self, day: Int, slots: [Slot]) -> Text {
@@ -52,22 +118,24 @@ fn Model.flow_and_quality(self, day: Int, slots: [Slot]) -> Text {
     if slots.any(slot => @answer(slot) == :flag(flag)) { return ",{flag}" }
   }
 
-  // Each hour takes the flow of the reading that's nearest to its middle.
-  var total = 0
-  for hour in 24 * day..24 * day + 24 {
-    nearest = slots.min_by(slot => ((4 * slot.tick - (2 * hour + 1)).abs(), not slot.is_manual))
-    :flow(flow) = @answer(nearest else panic("the day has readings")) else panic("none is flagged")
-    total += flow
+  (begin, end) = (seconds_a_day * day, seconds_a_day * (day + 1))
+  times = (slots.map(slot => slot.time()) + [begin, end]).sorted()
+  var doubled_volume = 0, quality = "good"
+  for i in 1..times.size {
+    gap = times[i] - times[i - 1]
+    if gap > 3 * 3600 and quality == "good" { quality = "fair" }
+    if gap > 12 * 3600 { quality = "poor" }
+
+    // Each half of a gap takes the flow of the reading that's nearest to its middle.
+    for quadrupled in [4 * times[i - 1] + gap, 4 * times[i] - gap] {
+      nearest = slots.min_by(slot => ((4 * slot.time() - quadrupled).abs(), not slot.is_manual))
+      :flow(flow) =
+        @answer(nearest else panic("the day has readings")) else panic("none is flagged")
+      doubled_volume += flow * gap
+    }
   }
 
-  hours = (slots.map(slot => 2 * slot.tick) + [24 * day, 24 * day + 24]).sorted()
-  var quality = "good"
-  for i in 1..hours.size {
-    if hours[i] - hours[i - 1] > 3 and quality == "good" { quality = "fair" }
-    if hours[i] - hours[i - 1] > 12 { quality = "poor" }
-  }
-
-  "{(F64(total) / 24.0).to_fixed(3)},{quality}"
+  "{thousandths(rounded(doubled_volume, 2 * seconds_a_day))},{quality}"
 }
 
 // The flow, quality and source of each day that has readings, by its station and date.
@@ -86,7 +154,7 @@ pub fn Model.rows(self) -> Map<Text, Text> {
         "mixed"
       }
 
-      rows["{site.name},2026-03-0{day + 1}"] = "{@flow_and_quality(day, slots)},{source}"
+      rows[slots[0].day()] = "{@flow_and_quality(day, slots)},{source}"
     }
   }
 
