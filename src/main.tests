@@ -365,38 +365,53 @@ type Step =
   | survey(Site, Survey?)
   | update
 
-fn send_level(edit world: Model, slot: Slot, level: Level?) {
+// What the servers hold now and held at the last update, and what the updates have published.
+data World {
+  now: Model = Model {},
+  updated: Model = Model {},
+  corrected_days: Set<Text> = Set(),
+  published_days: Set<Text> = Set(),
+  revision_count: Int = 0,
+  revised: List<Text> = [],
+}
+
+fn World.send_level(edit self, slot: Slot, level: Level?) {
   source = if slot.is_manual { "manual" } else { "automatic" }
   meters = level.map(found => rating.Meters.units(found.total()))
   Peers.send(slot.site.name, model.moment(slot.time()), source, meters)
-  if level is some(n) { world.levels[slot] = n } else { _ = world.levels.swap_remove(slot) }
+  if @now.levels.get(slot) != level { _ = @corrected_days.add(slot.day()) }
+  if level is some(n) { @now.levels[slot] = n } else { _ = @now.levels.swap_remove(slot) }
 }
 
-fn send_survey(edit world: Model, site: Site, survey: Survey?) {
+fn World.send_survey(edit self, site: Site, survey: Survey?) {
   if survey is some(found) {
-    world.surveys[site] = found
+    @now.surveys[site] = found
     Peers.set_rating(site.name, found.json())
   } else {
-    _ = world.surveys.swap_remove(site)
+    _ = @now.surveys.swap_remove(site)
     Peers.drop_rating(site.name)
   }
 }
 
-fn update_and_compare(before: Map<Text, Text>, after: Map<Text, Text>) {
-  already_listed = lines_of("out/revised.csv")
-  expect run_command("update out").exit_code == 0
-  expect lines_of("out/flows.csv") == after.map((day, row) => "{day},{row}")
+fn World.standing(self, pick: u8) -> Slot? {
+  if @now.levels.is_empty() { none } else { @now.levels.keys()[Int(pick) % @now.levels.size] }
+}
 
-  listed = lines_of("out/revised.csv")
-  expect listed[..already_listed.size] == already_listed
-  for day, row in before {
-    lines = listed[already_listed.size..].filter(line => line.contains(day))
-    if after.get(day) == row {
-      expect lines.is_empty()
-    } else {
-      expect lines.size == 1 and lines[0].ends_with("{day},{row},{after.get(day) else ",,"}")
-    }
-  }
+fn World.update_and_compare(edit self) {
+  rows = @now.rows()
+  affected = @now.affected_days(@updated, @corrected_days)
+  lines = @now.revised(@updated, @published_days)
+  if not lines.is_empty() { @revision_count += 1 }
+  for line in lines { @revised.push("{@revision_count},2027-03-01,{line}") }
+
+  summary = "days: {rows.size}, recomputed: {affected.size}, revised: {lines.size}\n"
+  expect run_command("update out") == CommandResult { stdout: summary }
+  expect lines_of("out/flows.csv") == rows.map((day, row) => "{day},{row}")
+  expect lines_of("out/revised.csv") == @revised
+
+  @updated = @now
+  @corrected_days.clear()
+  @published_days.extend(rows.keys())
 }
 
 test "every update matches the model, and the last matches a rebuild" (
@@ -405,29 +420,25 @@ test "every update matches the model, and the last matches a rebuild" (
 ) {
   set_time_limit(120s)
   with_servers(() => {
-    var world = Model {}, published = Map<Text, Text>()
-    expect run_command("update out").exit_code == 0
-    for site in Site.all { send_survey(edit world, site, first_survey) }
+    var world = World {}
+    world.update_and_compare()
+    for site in Site.all { world.send_survey(site, first_survey) }
 
     for step in steps + [Step.update] {
       match step {
-        :read(slot, level) => send_level(edit world, slot, level)
+        :read(slot, level) => world.send_level(slot, level)
         :read_all_day(site, level, lags) => for tick in 12..24 {
           lag = lags.get(tick - 12) else Lag.prompt
-          send_level(edit world, Slot { site, tick, lag, is_manual: false }, level)
+          world.send_level(Slot { site, tick, lag, is_manual: false }, level)
         }
-        :read_again(pick, level) => if not world.levels.is_empty() {
-          slot = world.levels.keys()[Int(pick) % world.levels.size]
-          send_level(edit world, Slot { ..slot, is_manual: not slot.is_manual }, level)
+        :read_again(pick, level) => if world.standing(pick) is some(slot) {
+          world.send_level(Slot { ..slot, is_manual: not slot.is_manual }, level)
         }
-        :correct(pick, level) => if not world.levels.is_empty() {
-          send_level(edit world, world.levels.keys()[Int(pick) % world.levels.size], level)
+        :correct(pick, level) => if world.standing(pick) is some(slot) {
+          world.send_level(slot, level)
         }
-        :survey(site, survey) => send_survey(edit world, site, survey)
-        :update => {
-          update_and_compare(published, world.rows())
-          published = world.rows()
-        }
+        :survey(site, survey) => world.send_survey(site, survey)
+        :update => world.update_and_compare()
       }
     }
 

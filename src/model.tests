@@ -160,3 +160,33 @@ pub fn Model.rows(self) -> Map<Text, Text> {
 
   rows
 }
+
+// The days that have been corrected, or that have a reading under another zero or table than
+// they had before.
+pub fn Model.affected_days(self, before: Model, corrected: Set<Text>) -> Set<Text> {
+  affected = @levels.keys().filter(slot => {
+    corrected.has(slot.day())
+      or @zero(slot) != before.zero(slot)
+      or @curve(slot) != before.curve(slot)
+  })
+
+  Set.of(affected.map(slot => slot.day()))
+}
+
+// The lines that going from `before` to these rows adds to the list of revised days, without their
+// number and date. `published` has each day that has ever been published.
+pub fn Model.revised(self, before: Model, published: Set<Text>) -> List<Text> {
+  (was, now) = (before.rows(), @rows())
+  var lines = List<Text>()
+  for site in Site.all {
+    for number in 1..=3 {
+      day = "{site.name},2026-03-0{number}"
+      is_reached = published.any(other => other.starts_with(site.name) and other >= day)
+      if is_reached and was.get(day) != now.get(day) {
+        lines.push("{day},{was.get(day) else ",,"},{now.get(day) else ",,"}")
+      }
+    }
+  }
+
+  lines
+}
