@@ -11,3 +11,8 @@ test describe {
   "9999-12-31T23:59:59Z"      => "9999-12-31 + 71999"
   "0000-01-01T03:59:59Z"      => "none"
 }
+
+test "a revision is dated by the same clock as a reading" {
+  midnight = time.parse("2026-03-01T04:00:00Z") else panic("that's a time")
+  expect "{date_of(midnight - 1us)}" == "2026-02-28" and "{date_of(midnight)}" == "2026-03-01"
+}

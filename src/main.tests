@@ -295,6 +295,20 @@ test "both addresses have to be set" {
   })
 }
 
+test "the rating server's address isn't optional" {
+  variables: [Str] = ["LEVELS_URL={peer_address("levels")}"]
+  scenarios.run(main, autostart: false, settings: variables, () => {
+    expect run_command("update out")
+      == CommandResult { exit_code: 2, stderr: "riverflow: RATINGS_URL isn't set\n" }
+  })
+}
+
+test "a wrong argument is refused" {
+  with_servers(() => {
+    expect run_command(each("update", "refresh out")).exit_code == 2
+  })
+}
+
 // ## Crashes, and runs that overlap
 
 // Publishes three days, and then sends corrections that revise two of them.
