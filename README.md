@@ -45,8 +45,9 @@ Times are RFC 3339, with an offset. Lengths are in meters and flows in m³/s, wi
 decimal places. A response may be up to 16 MB.
 
 `GET $LEVELS_URL/changes?after=0` gives a page of the changes after that number, in rising order.
-`latest` is the number of the feed's last change. If its history is ever rewritten or restored from
-a backup, `feed` has to change, and `update` then asks for a rebuild.
+Numbers are 1 or more, and may have gaps. `latest` is the number of the feed's last change. If its
+history is ever rewritten or restored from a backup, `feed` has to change, and `update` then asks
+for a rebuild.
 
     {"feed": "main", "latest": 2, "changes": [
       {"sequence": 1, "type": "reading", "station": "obidos", "time": "2026-03-01T07:00:00-04:00",
@@ -71,25 +72,38 @@ is its level plus the zero's elevation, and its flow is interpolated in a straig
 points. A table needs two points or more, with heights that rise and flows that never fall.
 
 ## What's proved, and what's tested
-Proved, for every input:
-- A reading is converted with the zero and table in force when it was taken, to the nearest liter a
-  second. If either is missing, it's flagged.
-- A day with a height beyond its table has no flow, and a day whose readings all convert has one.
-- A correction or a withdrawal changes just the reading that it names, and leaves other days' rows
-  in place.
-- After corrections and new ratings, every row is the one that its readings and the latest rating
-  give from scratch, and the readings don't depend on when updates were run. So updating gives the
-  same rows as rebuilding. This takes it that the state is read back as it was saved, and that the
-  feed delivers the same changes. Those two are only tested.
-- Given the rows before and after a run, the list of revised days gets every published day that
-  changed or disappeared, with its true old and new values, and no day that stayed the same. Earlier
-  revisions are kept. That the command passes it the right rows, and keeps it in a rebuild, is only
-  tested.
+Proved, for every input. The proofs don't rule out a panic or running out of memory.
+- **Converting.** A reading is converted with the zero and table in force when it was taken, to the
+  nearest liter a second. It's flagged `no_zero` exactly when no zero is in force, and `no_table`
+  exactly when only the table is missing.
+- **Flags.** A day with a height beyond its table has no flow, and a day whose readings all convert
+  has one. A flagged day shows the first of its readings' flags, in the order of the table above.
+- **The daily flow** is the time-weighted mean to the nearest liter a second, and is never outside
+  its readings' least and greatest flows. `good`, `fair`, `poor` and the source are as described.
+- **The feed.** Each change on a page is applied once, in order and as it was sent, and changes just
+  the reading that it names. A run that succeeds has reached a `latest` that the feed gave it, and
+  hasn't mixed the pages of feeds with different names.
+- **Updating gives the same rows as rebuilding.** The state that either command saves has just the
+  readings that stand in the feed at that point, and the rows that they give with the ratings that
+  were served. Any two such states at the same point, with the same ratings, have the same rows.
+  This takes it that the feed keeps its history and leaves no change out of a page, and that the
+  state.bin that's read is one that this release wrote from that feed. Those bytes are proved to
+  read back as the state that was saved.
+- **Recomputing.** An update carries on from the saved rows. A day is only worked out again if a
+  change altered its readings, or one of them has another zero or table. That happens once in a run,
+  and the count of recomputed days is the number that were really worked out.
+- **Revised days.** Both commands keep the earlier revisions. They add each published day that
+  changed or disappeared and each late day, once and with its true old and new values, and no other.
+- **Publishing.** Nothing is saved unless both servers were read. The state is saved first, then the
+  revised days and then the flows, all from that one state, and a failed save stops the rest. A
+  flagged day's flow cell is blank.
 
-Only tested, by examples, a plain model and simulated failures: the daily mean and the labels
-`good`, `fair` and `poor`; where a day begins; that no more days are recomputed than need to be; the
-listing of late days; reading the servers and writing the CSV; and that a failed server, a crash, a
-power cut or a second run at the same time loses nothing.
+Only tested, by examples, a plain model and simulated failures:
+- that the right addresses are requested, that their JSON is read correctly, and that a good answer
+  is accepted;
+- that a day begins at midnight in Amazon Time, and the date on a revision;
+- the files' names, the rest of writing the CSV, and the summary line;
+- that a crash, a power cut or a second run at the same time loses nothing.
 
-Checked on every run: the order of the feed, the rules for zeros and tables above, and the state's
-checksum.
+Checked on every run: the order of the feed, its name and whether it was rewound, the rules for
+zeros and tables above, and the state's checksum.
