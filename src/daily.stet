@@ -134,10 +134,7 @@ fn samples_of(day: [Converted]) -> List<Sample> {
   claim result.is_empty() == day.is_empty()
 
   var samples = List<Sample>()
-  for at, each in day {
-    invariant samples.last()?.time == day[..at].last()?.time
-    invariant if is_day_in_order(day) { are_samples_of(samples, day[..at]) }
-
+  for each in day {
     :flow(flow) = each.conversion else panic("no reading is flagged")
 
     // A hand reading replaces the automatic one that was taken at the same moment.

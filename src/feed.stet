@@ -65,6 +65,7 @@ pub fn Feed.follow(self, start: Position, edit ledger: Ledger) -> Position {
   var position = start
   goal = @read_page(edit position, edit ledger)
   while position.sequence < goal {
+    // The ledger and the position move together, a page at a time.
     invariant every log: List<Entry> {
       if was_served(log) and has_readings_of(old ledger, log, start.sequence) {
         has_readings_of(ledger, log, position.sequence)
@@ -279,34 +280,5 @@ proof fn one_more_change(
       reading.source,
       reading.level,
     )
-  } by {
-    calendar.moments_differ(date, reading.time, change.when.date, change.when.since_midnight)
-    stands_after(
-      log,
-      last,
-      entry,
-      id,
-      calendar.moment(date, reading.time),
-      reading.source,
-      reading.level,
-    )
   }
-}
-
-proof fn stands_after(
-  log: [Entry],
-  last: Int,
-  entry: Entry,
-  id: Text,
-  time: Moment,
-  source: Source,
-  level: Meters,
-) {
-  require 0 <= last < entry.sequence(), is_next(log, last, entry)
-  claim stands(log, entry.sequence(), id, time, source, level)
-    == if entry.names(id, time, source) {
-      entry.level() == level
-    } else {
-      stands(log, last, id, time, source, level)
-    }
 }

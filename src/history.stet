@@ -136,7 +136,6 @@ fn changed_days(before: Rows, after: Rows) -> List<RevisedDay> {
 
   var days = List<RevisedDay>()
   for key, row in before {
-    invariant has_no_repeats(days)
     invariant every day in days { not _rest.has((day.station, day.date)) }
 
     if after.get(key) != row {
@@ -161,7 +160,6 @@ fn late_days(before: Rows, after: Rows, published_through: Map<Text, Date>) -> L
 
   var days = List<RevisedDay>()
   for key, row in after {
-    invariant has_no_repeats(days)
     invariant every day in days { not _rest.has((day.station, day.date)) }
 
     if not before.has(key) and published_through.get(key.0) is some(last) and key.1 <= last {

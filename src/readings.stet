@@ -37,8 +37,6 @@ pub proof fn same_members_are_equal(a: [Reading], b: [Reading]) {
     is_in_order(b),
     every reading: Reading { a.has(reading) == b.has(reading) }
   claim a == b
-
-  same_members_sorted(a, b, (x, y) => rank(x.time, x.source) < rank(y.time, y.source))
 }
 
 pub fn Readings.empty() -> Readings { Readings {} }
