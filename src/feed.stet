@@ -80,6 +80,10 @@ pub fn Feed.follow(self, start: Position, edit ledger: Ledger) -> Position {
 
 // Moves the position past one page, and returns the number of the feed's latest change.
 fn Feed.read_page(self, edit position: Position, edit ledger: Ledger) -> Sequence {
+  claim before Page.apply(page, _, _) { last Feed.fetch returned fetched and page == fetched }
+  claim Page.apply.calls.size <= 1
+  claim never uses Ledger.apply except [Page.apply]
+
   after = position.sequence
   page = @fetch(after)
   if position.feed is some(name) and name != page.feed { fail Replaced {} }

@@ -112,6 +112,10 @@ fn run(command: Command) {
   claim never uses rating.Rating.convert except [daily.row]
   claim never uses daily.row except [station.Station.refresh]
   claim never uses station.Station.refresh except [Ledger.settle]
+  claim Ledger.settle.calls.size <= 1
+
+  // Readings only ever come from the feed.
+  claim never uses Ledger.apply except [feed.Feed.read_page]
 
   servers = configured_servers() catch e { fail Failure.bad_setting("{e}") }
   path = match command {
