@@ -58,6 +58,8 @@ fn FakeServers.send(edit self, id: Str, time: Moment, source: Str, level: rating
   )
 }
 
+fn FakeServers.send_json(edit self, change: Str) { @changes.push(change) }
+
 fn FakeServers.replace_feed(edit self, name: Str) {
   @feed_name = name
   @changes.clear()
@@ -144,6 +146,25 @@ test "a station's name can be any text" {
       "'=1+1,2026-03-01,500.000,fair,manual",
       "Óbidos, porto & cais,2026-03-01,500.000,fair,manual",
     ]
+  })
+}
+
+test "a broken sensor's level is flagged until it's withdrawn, and holds nothing up" {
+  with_servers(() => {
+    Peers.set_rating("obidos", sample_rating_json)
+    Peers.send_json(`
+      {"sequence": 1, "type": "reading", "station": "obidos", "time": "2026-03-01T07:00:00-04:00",
+       "source": "automatic", "level": -3.4028235e+38}
+      `)
+    read_by_hand("03-02T12:00", 5)
+    expect run_command("update out")
+      == CommandResult { stdout: "days: 2, recomputed: 2, revised: 0\n" }
+    expect lines_of("out/flows.csv")
+      == ["obidos,2026-03-01,,below_table,automatic", "obidos,2026-03-02,500.000,fair,manual"]
+
+    Peers.send("obidos", at("03-01T07:00"), "automatic", none)
+    expect run_command(each("update out", "rebuild out")).exit_code == 0
+    expect lines_of("out/flows.csv") == ["obidos,2026-03-02,500.000,fair,manual"]
   })
 }
 
