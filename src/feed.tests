@@ -1,4 +1,5 @@
-import ./helpers { march }
+import ./daily
+import ./helpers { march, sample_rating }
 
 const slot = `"station": "obidos", "time": "2026-03-01T11:00:00Z", "source": "manual"`
 
@@ -81,4 +82,25 @@ test "a change that can't be read is never skipped or guessed at" {
   expect refusal([good.replace("reading", "note")]).contains("changes[0]")
   expect refusal([good.replace("00Z", "00")]).contains("changes[0].time")
   expect refusal([good.replace("2026-03-01T11", "0000-01-01T00")]).contains("before the year 0")
+}
+
+// Reads a level that's written like this, and converts it. The table runs from 0 m to 13 m.
+fn outcome_of(level: Str) -> daily.Outcome? {
+  var followed = follow_pages(Position {}, [page(1, [reading(1).replace("5.25", level)])]).1
+  _ = followed.settle(Map.of_pairs([("obidos", sample_rating())]))
+  followed.rows().get(("obidos", march(1)))?.outcome
+}
+
+type Digit = Int where 1 <= it <= 9
+type Exponent = Int where 2 <= it <= 400
+
+test "a wild level of any size is flagged on its own side of the table" (
+  digit: Digit,
+  exponent: Exponent,
+  is_negative: Bool,
+) {
+  sign = if is_negative { "-" } else { "" }
+  size = each("{digit}.25e{exponent}", "{digit}E+{exponent}", "{digit}{"9".repeat(exponent)}.999")
+  expect outcome_of("{sign}{size}")
+    == :flagged(if is_negative { :below_table } else { :above_table })
 }
