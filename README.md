@@ -100,7 +100,7 @@ Proved, for every input. The proofs don't rule out a panic or running out of mem
 
 Only tested, by examples, a plain model and simulated failures:
 - that the right addresses are requested, that their JSON is read correctly, and that a good answer
-  is accepted;
+  is accepted, even with a level that's too large to keep exactly;
 - that a day begins at midnight in Amazon Time, and the date on a revision;
 - the files' names, the rest of writing the CSV, and the summary line;
 - that a crash, a power cut or a second run at the same time loses nothing.

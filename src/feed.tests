@@ -104,3 +104,14 @@ test "a wild level of any size is flagged on its own side of the table" (
   expect outcome_of("{sign}{size}")
     == :flagged(if is_negative { :below_table } else { :above_table })
 }
+
+test "a level at the edge of what can be kept exactly is flagged too" {
+  digits = each("807", "808", "809")
+  expect outcome_of("9223372036854775.{digits}") == :flagged(:above_table)
+  expect outcome_of("-9223372036854775.{digits}") == :flagged(:below_table)
+}
+
+test "a level that's only too fine, or isn't a number, is never taken for a wild one" {
+  level = each("1e-400", "-1e-7", "-5.2501", "true", "[1e40]", `"high"`)
+  expect refusal([page(1, [reading(1).replace("5.25", level)])]).contains("changes[0].level")
+}
