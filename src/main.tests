@@ -264,6 +264,24 @@ test "losing the state doesn't erase the list of revised days" {
   })
 }
 
+test "a state from an older backup doesn't erase the revisions since" {
+  with_servers(() => {
+    send_three_days()
+    expect run_command("update out").exit_code == 0
+    backup = read_file_bytes("out/state.bin") else panic("it was saved")
+    read_by_hand("03-11T12:00", 6)
+    expect run_command("update out").stdout.ends_with("revised: 1\n")
+    (flows, revised) = (read_file("out/flows.csv"), read_file("out/revised.csv"))
+
+    write_file("out/state.bin", backup)
+    read_by_hand("03-11T12:00", 5)
+    run = run_command(each("update out", "rebuild out"))
+    expect read_file("out/revised.csv") == revised and read_file("out/flows.csv") == flows
+    expect read_file_bytes("out/state.bin") == backup
+    expect run.exit_code == 3 and run.stderr.contains("has lines that state.bin doesn't")
+  })
+}
+
 test "a damaged state is reported, and isn't overwritten" (position: u16, is_cut: Bool) {
   with_servers(() => {
     send_three_days()
