@@ -65,6 +65,13 @@ pub fn publish(folder: Path, state: State) {
     }
   }
 
+  // Whatever the state holds, no line that's been published in the list is lost or changed.
+  claim before io.save(_, _, _) {
+    io.read failed io.Error { reason: :missing, .. }
+      or (last io.read returned listed
+        and report.revised(state.history.revisions).bytes.starts_with(listed))
+  }
+
   claim if succeeds { io.save.calls.size == 3 and io.save never failed }
   claim never uses files except [io.save]
 
