@@ -46,5 +46,7 @@ SPEC.md is a brief, so these were decided without the team. Each one changes wha
   over 10,000,000 m³/s. A level can be any size, and a wild one is flagged.
 - If state.bin is damaged, or is missing beside a revised.csv, both commands refuse to run, since
   starting again would erase the list of revised days.
+- Nothing is saved if it would remove or change a line of revised.csv, as when state.bin alone comes
+  from a backup, or the list was edited. A list that's missing or cut short is written again.
 - A second run on the same folder waits for the first.
 - A station name that a spreadsheet would run as a formula is published with a `'` before it.

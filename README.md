@@ -38,7 +38,8 @@ is the mean of the readings' flows, each weighted by the part of the day that's 
 in late, with its old and new values. It only grows. Each run that revises something gets the next
 `revision` number, so a user can pick up from the last one that they saw.
 
-**state.bin** is the program's own, and needn't be published. Back it up with the rest of the folder.
+**state.bin** is the program's own, and needn't be published. Back up and restore the whole
+folder together.
 
 ## What the servers send
 Times are RFC 3339, with an offset. Lengths are in meters and flows in m³/s, with at most three
@@ -106,4 +107,4 @@ Only tested, by examples, a plain model and simulated failures:
 - that a crash, a power cut or a second run at the same time loses nothing.
 
 Checked on every run: the order of the feed, its name and whether it was rewound, the rules for
-zeros and tables above, and the state's checksum.
+zeros and tables above, the state's checksum, and that revised.csv keeps every line that it had.

@@ -73,10 +73,19 @@ pub fn publish(folder: Path, state: State) {
   }
 
   claim if succeeds { io.save.calls.size == 3 and io.save never failed }
-  claim never uses files except [io.save]
+  claim never uses files except [io.read, io.save]
+
+  path: Path = "{folder}/revised.csv"
+  revised = report.revised(state.history.revisions)
+  published = io.read(path) catch io.Error { reason: :missing, .. } { [] }
+  if not revised.bytes.starts_with(published) {
+    fail error.other(
+      "{path} has lines that state.bin doesn't: restore the whole folder, or move that file away"
+    )
+  }
 
   io.save("{folder}/state.bin", encode(state))
-  io.save("{folder}/revised.csv", report.revised(state.history.revisions))
+  io.save(path, revised)
   io.save("{folder}/flows.csv", report.flows(state.ledger.rows()))
 }
 

@@ -282,6 +282,19 @@ test "a state from an older backup doesn't erase the revisions since" {
   })
 }
 
+test "a list that's missing or cut short is written again" (position: u8, is_missing: Bool) {
+  with_servers(() => {
+    publish_and_correct()
+    expect run_command("update out").exit_code == 0
+    revised = read_file("out/revised.csv") else panic("it was published")
+    write_file("out/revised.csv", revised.first_bytes(Int(position)))
+    if is_missing { remove_file("out/revised.csv") }
+
+    expect run_command("update out").exit_code == 0
+    expect read_file("out/revised.csv") == revised
+  })
+}
+
 test "a damaged state is reported, and isn't overwritten" (position: u16, is_cut: Bool) {
   with_servers(() => {
     send_three_days()
