@@ -252,6 +252,25 @@ test "the list is kept from run to run, and shows a removed day coming back" {
   })
 }
 
+test "a reading with a mistyped year doesn't make new days count as revised" {
+  with_servers(() => {
+    send_three_days()
+    mistyped = at("03-22T12:00") + 24h * 365 * 36
+    Peers.send("obidos", mistyped, "manual", 5)
+    expect run_command("update out").exit_code == 0
+    Peers.send("obidos", mistyped, "manual", none)
+    expect run_command("update out").exit_code == 0
+
+    read_by_hand("03-22T12:00", 5)
+    read_by_hand("03-05T12:00", 5)
+    expect run_command(each("update out", "rebuild out")).exit_code == 0
+    expect lines_of("out/revised.csv") == [
+      "1,2027-03-01,obidos,2062-03-13,,no_table,manual,,,",
+      "2,2027-03-01,obidos,2026-03-05,,,,500.000,fair,manual",
+    ]
+  })
+}
+
 // ## Failures
 
 test "losing the state doesn't erase the list of revised days" {
