@@ -26,3 +26,22 @@ test "a day far in the future makes each new day late, even once it's withdrawn"
   expect history.listed([future], []) == [future]
   expect history.listed([], [march(1)]) == [march(1)]
 }
+
+type DayOfMarch = Int where 1 <= it <= 31
+type Year = Int where 2026 <= it <= 9999
+
+// What one run on March 31 publishes: some real days, and some in April or later.
+data Run { days: Set<DayOfMarch>, future_years: Set<Year> }
+
+test "days that are still to come make no difference to which others are listed" (runs: List<Run>) {
+  var plain = History.new(), with_future = History.new()
+  var real_before = List<Date>(), all_before = List<Date>()
+  for run in runs {
+    real = run.days.map(day => march(day))
+    all = real + run.future_years.map(year => Date.of(year, 4, 1) else panic("that's a date"))
+    expect with_future.listed(all_before, all).filter(date => date <= march(31))
+      == plain.listed(real_before, real)
+    real_before = real
+    all_before = all
+  }
+}
