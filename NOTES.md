@@ -13,9 +13,6 @@ SPEC.md is a brief, so these were decided without the team. Each one changes wha
   12 hours, or more. So hand readings at 07:00 and 17:00 make a fair day.
 - **Should one unreadable change or table stop every station?** It does, until its server mends it.
   A skipped change could be a withdrawal, and a skipped table would leave stale flows in place.
-- **Should a reading that's dated in the future make later days count as late?** It does, even once
-  it's withdrawn. After one reading dated 2999, each new day of that station is listed as revised.
-  No flow is wrong and no revision is lost, but the list fills with days that are only new.
 - **Can the feed number a change 0, or send one after a higher number?** It's taken not to. Numbers
   may have gaps, so a change that's left out can't be noticed, and is never asked for again.
 
@@ -37,7 +34,8 @@ SPEC.md is a brief, so these were decided without the team. Each one changes wha
   midnight, count as gaps.
 - The current day is published as far as it goes, and is listed as revised as it fills in. A reading
   that's dated in the future is published like any other.
-- A day is filled in late if its station has already published that date or a later one.
+- A day is filled in late if its station has already published that date or a later one. A date that's
+  still to come, by the machine's clock, doesn't count.
 - Withdrawing a reading that isn't there does nothing. To correct a reading's time, the feed
   withdraws it and sends a new one.
 - A station that the rating server doesn't list has its days flagged `no_zero`. A 404 from either

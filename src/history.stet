@@ -12,7 +12,8 @@ pub data Revision { made_on: Date, days: List<RevisedDay> }
 
 pub type History {
   pub readonly revisions: List<Revision>,
-  // The last date that each station has ever published. A day after it is news, and not a revision.
+  // The last date that each station has ever published, apart from those that were still to come. A
+  // day after it is news, and not a revision. An earlier release may have saved a future date here.
   published_through: Map<Text, Date>,
 }
 
@@ -23,36 +24,51 @@ pub fn History.new() -> History { History { revisions: [], published_through: Ma
 // Adds a revision if going from one set of rows to the other revises any day, and returns how many
 // days it revises.
 pub fn History.record(edit self, before: Rows, after: Rows, today: Date) -> Size {
-  claim is_recorded(old self, self, before, after)
+  claim is_recorded(old self, self, before, after, today)
   claim result
     == if @revisions == old @revisions { 0 } else { @revisions[@revisions.size - 1].days.size }
 
-  days = revised_days(before, after, @published_through)
-  advance(edit @published_through, after)
+  // The old rows may have dates that have come since they were published.
+  advance(edit @published_through, before, today)
+  days = changed_days(before, after) + late_days(before, after, @published_through, today)
+  advance(edit @published_through, after, today)
   if not days.is_empty() { @revisions.push(Revision { made_on: today, days }) }
   days.size
 }
 
-fn advance(edit published_through: Map<Text, Date>, rows: Rows) {
-  claim is_advanced(old published_through, published_through, rows)
+// A date that's still to come can only be a mistake, so it says nothing of how far a station has
+// got.
+fn advance(edit published_through: Map<Text, Date>, rows: Rows, today: Date) {
+  claim every id: Text, date: Date {
+    is_reached(published_through, today, id, date)
+      == is_late(old published_through, rows, today, id, date)
+  }
 
   for (id, date), _ in rows {
     invariant every other: Text, day: Date {
-      is_late(published_through, other, day)
-        == (is_late(old published_through, other, day)
-          or any key, _ in rows { not _rest.has(key) and key.0 == other and day <= key.1 })
+      is_reached(published_through, today, other, day)
+        == (is_reached(old published_through, today, other, day) or any key, _ in rows {
+          not _rest.has(key) and key.0 == other and day <= key.1 <= today
+        })
     }
 
+    if date > today { continue }
     edit last = published_through.get_or_insert(id, date)
-    last = max(last, date)
+    if not date <= last <= today { last = date }
   }
 }
 
 // Whether going from one history to the other records just this change of rows, and forgets
 // nothing.
-pub spec fn is_recorded(was: History, now: History, before: Rows, after: Rows) -> Bool {
+pub spec fn is_recorded(
+  was: History,
+  now: History,
+  before: Rows,
+  after: Rows,
+  today: Date,
+) -> Bool {
   is_listed = if now.revisions == was.revisions {
-    lists_changes([], before, after, was.published_through)
+    lists_changes([], before, after, was.published_through, today)
   } else {
     now.revisions.size == was.revisions.size + 1
       and now.revisions[..was.revisions.size] == was.revisions
@@ -62,23 +78,34 @@ pub spec fn is_recorded(was: History, now: History, before: Rows, after: Rows) -
         before,
         after,
         was.published_through,
+        today,
       )
   }
 
-  is_listed and is_advanced(was.published_through, now.published_through, after)
-}
-
-// Whether the dates that now count as late are those that did, and those up to one of these rows.
-spec fn is_advanced(was: Map<Text, Date>, now: Map<Text, Date>, rows: Rows) -> Bool {
-  every id: Text, date: Date {
-    is_late(now, id, date)
-      == (is_late(was, id, date) or any key, _ in rows { key.0 == id and date <= key.1 })
+  is_advanced = every id: Text, date: Date {
+    is_reached(now.published_through, today, id, date)
+      == (is_late(was.published_through, before, today, id, date)
+        or is_late(was.published_through, after, today, id, date))
   }
+
+  is_listed and is_advanced
 }
 
-// Whether the station has already published this date or a later one.
-spec fn is_late(published_through: Map<Text, Date>, id: Text, date: Date) -> Bool {
-  published_through.get(id) is some(last) and date <= last
+spec fn is_reached(published_through: Map<Text, Date>, today: Date, id: Text, date: Date) -> Bool {
+  published_through.get(id) is some(last) and date <= last <= today
+}
+
+// Whether the station has published this date or a later one that isn't in the future, either in
+// these rows or before them.
+spec fn is_late(
+  published_through: Map<Text, Date>,
+  rows: Rows,
+  today: Date,
+  id: Text,
+  date: Date,
+) -> Bool {
+  is_reached(published_through, today, id, date)
+    or any key, _ in rows { key.0 == id and date <= key.1 <= today }
 }
 
 // Whether the list has every published day that changed or disappeared and every late one, once
@@ -88,16 +115,20 @@ spec fn lists_changes(
   before: Rows,
   after: Rows,
   published_through: Map<Text, Date>,
+  today: Date,
 ) -> Bool {
   is_complete = every key, row in before { after.get(key) == row or is_on(days, key) }
 
   has_late_days = every key, _ in after {
-    if not before.has(key) and is_late(published_through, key.0, key.1) { is_on(days, key) }
+    if not before.has(key) and is_late(published_through, before, today, key.0, key.1) {
+      is_on(days, key)
+    }
   }
 
   is_truthful = every day in days {
     is_true_change(day, before, after)
-      and (day.before is not none or is_late(published_through, day.station, day.date))
+      and (day.before is not none
+        or is_late(published_through, before, today, day.station, day.date))
   }
 
   is_complete and has_late_days and is_truthful and has_no_repeats(days)
@@ -121,12 +152,6 @@ spec fn has_no_repeats(days: [RevisedDay]) -> Bool {
   }
 }
 
-fn revised_days(before: Rows, after: Rows, published_through: Map<Text, Date>) -> List<RevisedDay> {
-  claim lists_changes(result, before, after, published_through)
-
-  changed_days(before, after) + late_days(before, after, published_through)
-}
-
 fn changed_days(before: Rows, after: Rows) -> List<RevisedDay> {
   claim has_no_repeats(result)
   claim every key, row in before { after.get(key) == row or is_on(result, key) }
@@ -146,23 +171,23 @@ fn changed_days(before: Rows, after: Rows) -> List<RevisedDay> {
   days
 }
 
-fn late_days(before: Rows, after: Rows, published_through: Map<Text, Date>) -> List<RevisedDay> {
+fn late_days(before: Rows, after: Rows, reached: Map<Text, Date>, today: Date) -> List<RevisedDay> {
   claim has_no_repeats(result)
   claim every key, _ in after {
-    if not before.has(key) and is_late(published_through, key.0, key.1) { is_on(result, key) }
+    if not before.has(key) and is_reached(reached, today, key.0, key.1) { is_on(result, key) }
   }
 
   claim every day in result {
     is_true_change(day, before, after)
       and day.before is none
-      and is_late(published_through, day.station, day.date)
+      and is_reached(reached, today, day.station, day.date)
   }
 
   var days = List<RevisedDay>()
   for key, row in after {
     invariant every day in days { not _rest.has((day.station, day.date)) }
 
-    if not before.has(key) and published_through.get(key.0) is some(last) and key.1 <= last {
+    if not before.has(key) and reached.get(key.0) is some(last) and key.1 <= last <= today {
       days.push(RevisedDay { station: key.0, date: key.1, before: none, after: row })
     }
   }

@@ -3,11 +3,11 @@ import ./helpers { march }
 const steady = Row { outcome: :flow(500, :good), sources: :manual }
 
 // Records going from one set of days at Obidos to another, and returns those that it lists.
-fn History.listed(edit self, before: [Date], after: [Date]) -> List<Date> {
+fn History.listed(edit self, before: [Date], after: [Date], today: Date = march(31)) -> List<Date> {
   station: Text = "obidos"
   rows_before = Map.of(before, date => ((station, date), steady))
   rows_after = Map.of(after, date => ((station, date), steady))
-  if @record(rows_before, rows_after, march(31)) == 0 { return [] }
+  if @record(rows_before, rows_after, today) == 0 { return [] }
   @revisions[@revisions.size - 1].days.map(day => day.date)
 }
 
@@ -19,12 +19,34 @@ test "a day is late if its own station has reached it, in whatever order the row
     == [march(4)]
 }
 
-test "a day far in the future makes each new day late, even once it's withdrawn" {
+test "a day far in the future is listed when it's withdrawn, and makes no new day late" {
   future = Date.of(2999, 1, 1) else panic("that's a date")
   var history = History.new()
   expect history.listed([], [future]).is_empty()
   expect history.listed([future], []) == [future]
-  expect history.listed([], [march(1)]) == [march(1)]
+  expect history.listed([], [march(1)]).is_empty()
+}
+
+test "a published day makes earlier ones late once its date has come" {
+  var history = History.new()
+  expect history.listed([], [march(10)], today: march(8)).is_empty()
+  expect history.listed([march(10)], [march(8), march(10)], today: march(9)).is_empty()
+  expect history.listed([march(8), march(10)], [march(8), march(9), march(10)], today: march(10))
+    == [march(9)]
+}
+
+test "a day that was published early, and removed once it had come, is listed when it's back" {
+  var history = History.new()
+  expect history.listed([], [march(10)], today: march(9)).is_empty()
+  expect history.listed([march(10)], [], today: march(10)) == [march(10)]
+  expect history.listed([], [march(10)], today: march(10)) == [march(10)]
+}
+
+test "a future date that an earlier release saved gives way to the days that are published" {
+  future = Date.of(2999, 1, 1) else panic("that's a date")
+  var history = History { revisions: [], published_through: Map.of_pairs([("obidos", future)]) }
+  expect history.listed([march(5)], [march(4), march(5), march(6)]) == [march(4)]
+  expect history.published_through.get("obidos") == march(6)
 }
 
 type DayOfMarch = Int where 1 <= it <= 31

@@ -98,7 +98,8 @@ fn run(command: Command) {
   // The list of revised days is kept, and gets the changes from the saved rows to the new ones.
   claim before folder.publish(_, state) {
     last folder.load returned saved
-      and is_recorded(saved.history, state.history, saved.ledger.rows(), state.ledger.rows())
+      and last calendar.date_of returned today
+      and is_recorded(saved.history, state.history, saved.ledger.rows(), state.ledger.rows(), today)
   }
 
   // An update carries on from the saved rows, and never starts again.
