@@ -84,6 +84,11 @@ test "a change that can't be read is never skipped or guessed at" {
   expect refusal([good.replace("2026-03-01T11", "0000-01-01T00")]).contains("before the year 0")
 }
 
+test "a time after the year 9999 is refused as that" {
+  late = page(1, [reading(1)]).replace("2026-03-01T11:00:00Z", "9999-12-31T23:00:00-12:00")
+  expect refusal([late]) == "change 1 is after the year 9999"
+}
+
 // Reads a level that's written like this, and converts it. The table runs from 0 m to 13 m.
 fn outcome_of(level: Str) -> daily.Outcome? {
   var followed = follow_pages(Position {}, [page(1, [reading(1).replace("5.25", level)])]).1
