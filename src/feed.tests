@@ -89,6 +89,16 @@ test "a time after the year 9999 is refused as that" {
   expect refusal([late]) == "change 1 is after the year 9999"
 }
 
+test "at either end of the calendar and any offset, a time is accepted or refused for its reason" {
+  hours = each(-23..=23)
+  offset = "{if hours < 0 { "-" } else { "+" }}{hours.abs().zero_pad(2)}:00"
+  good = page(1, [reading(1)])
+  expect refusal([good.replace("2026-03-01T11:00:00Z", "0000-01-01T00:00:00{offset}")])
+    == if hours <= -4 { "accepted" } else { "change 1 is before the year 0" }
+  expect refusal([good.replace("2026-03-01T11:00:00Z", "9999-12-31T23:59:59{offset}")])
+    == if hours >= -4 { "accepted" } else { "change 1 is after the year 9999" }
+}
+
 // Reads a level that's written like this, and converts it. The table runs from 0 m to 13 m.
 fn outcome_of(level: Str) -> daily.Outcome? {
   var followed = follow_pages(Position {}, [page(1, [reading(1).replace("5.25", level)])]).1
