@@ -179,7 +179,11 @@ fn Entry.numbered_change(self) -> (Sequence, Change) {
 
   level: Meters? = if self is :reading(sent) { sent.level.meters } else { none }
 
-  when = calendar.local_time(time) else fail error.other("change {sequence} is before the year 0")
+  when = calendar.local_time(time) else {
+    if time < Moment.epoch() { fail error.other("change {sequence} is before the year 0") }
+    fail error.other("change {sequence} is after the year 9999")
+  }
+
   (sequence, Change { station, when, source, level })
 }
 
