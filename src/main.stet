@@ -86,6 +86,22 @@ fn run(command: Command) {
       and History.record returned _
   }
 
+  // A run that succeeds has published, even with nothing new, so it finishes one that was cut
+  // short.
+  claim if succeeds { folder.publish returned _ }
+
+  // The state is only read once the folder is locked.
+  claim before folder.load(loaded) { folder.lock(loaded) returned _ }
+
+  // The feed is followed from the saved position, and the one that it reaches is what's saved.
+  claim before feed.Feed.follow(_, start, _) {
+    command is :rebuild(_) or (last folder.load returned saved and start == saved.position)
+  }
+
+  claim before folder.publish(_, state) {
+    last feed.Feed.follow returned reached and state.position == reached
+  }
+
   // What's published depends only on what the servers hold, whether it's an update or a rebuild.
   claim before folder.publish(_, state) {
     last folder.load returned saved and every log: List<feed.Entry>, served: Map<Text, Rating> {
