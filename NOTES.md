@@ -13,8 +13,22 @@ SPEC.md is a brief, so these were decided without the team. Each one changes wha
   12 hours, or more. So hand readings at 07:00 and 17:00 make a fair day.
 - **Should one unreadable change or table stop every station?** It does, until its server mends it.
   A skipped change could be a withdrawal, and a skipped table would leave stale flows in place.
+  Withdrawing the change doesn't help, so the feed's history has to be edited. A level with float
+  noise, such as 5.1000000000000005, is enough. It could be rounded to a millimeter instead.
 - **Can the feed number a change 0, or send one after a higher number?** It's taken not to. Numbers
-  may have gaps, so a change that's left out can't be noticed, and is never asked for again.
+  may have gaps, so a change that's left out can't be noticed, and is never asked for again. The same
+  goes for a feed that's restored from a backup under its old name, once it has grown past where it
+  was. Updates then differ from a rebuild with no warning. A scheduled `rebuild` would mend both,
+  though not a change that's numbered 0.
+- **Should a field that the program doesn't know be refused?** It's ignored, so that servers can add
+  some. But a last table with `to` in place of `until` stays in force forever.
+- **Should a station that drops off the rating server's list stop the run?** It doesn't. Its days
+  turn to `no_zero` and are listed as revised, so an empty list blanks every flow until it's mended.
+- **Can a station's name be spelled in two ways?** It's taken not to be. Names are compared byte by
+  byte, so a withdrawal does nothing if its "Ó" is an O and an accent, and the reading's isn't.
+- **How should users learn that the folder was restored, or begun again?** They aren't told. Revision
+  numbers since the backup are used again, and a day that was first published since then can change
+  without being listed. Users have to load flows.csv afresh.
 
 ## Rules that must always hold
 1. Each reading uses the gauge zero and the table that were in force when it was taken.
@@ -24,7 +38,8 @@ SPEC.md is a brief, so these were decided without the team. Each one changes wha
 5. Only the days that a correction affects are recomputed.
 6. Every published day that changes or disappears is on the list of revised days, and a day that
    stayed the same isn't.
-7. A run that fails or is killed never publishes half an update, or loses a revision.
+7. A run that fails or is killed never leaves half a file, or loses a revision. It may leave
+   revised.csv ahead of flows.csv until the next run, but never behind.
 
 ## Other rules
 - If a hand reading and an automatic one have the same time, the mean uses the hand reading. Either
@@ -34,8 +49,8 @@ SPEC.md is a brief, so these were decided without the team. Each one changes wha
   midnight, count as gaps.
 - The current day is published as far as it goes, and is listed as revised as it fills in. A reading
   that's dated in the future is published like any other.
-- A day is filled in late if its station has already published that date or a later one. A date that's
-  still to come, by the machine's clock, doesn't count.
+- A day is filled in late if its station has already published that date or a later one. A date
+  that's still to come, by the machine's clock, doesn't count.
 - Withdrawing a reading that isn't there does nothing. To correct a reading's time, the feed
   withdraws it and sends a new one.
 - A station that the rating server doesn't list has its days flagged `no_zero`. A 404 from either

@@ -36,7 +36,8 @@ is the mean of the readings' flows, each weighted by the part of the day that's 
 
 **revised.csv** lists each published day that changed or was removed, and each day that was filled
 in late, with its old and new values. It only grows. Each run that revises something gets the next
-`revision` number, so a user can pick up from the last one that they saw.
+`revision` number, so a user can pick up from the last one that they saw. Edit only a copy, since a
+run refuses to overwrite lines that it didn't write.
 
 **state.bin** is the program's own, and needn't be published. Back up and restore the whole
 folder together.
@@ -83,7 +84,8 @@ Proved, for every input. The proofs don't rule out a panic or running out of mem
   its readings' least and greatest flows. `good`, `fair`, `poor` and the source are as described.
 - **The feed.** Each change on a page is applied once, in order and as it was sent, and changes just
   the reading that it names. A run that succeeds has reached a `latest` that the feed gave it, and
-  hasn't mixed the pages of feeds with different names.
+  hasn't mixed the pages of feeds with different names. It saves that place and name, and an update
+  carries on from them.
 - **Updating gives the same rows as rebuilding.** The state that either command saves has just the
   readings that stand in the feed at that point, and the rows that they give with the ratings that
   were served. Any two such states at the same point, with the same ratings, have the same rows.
@@ -95,14 +97,17 @@ Proved, for every input. The proofs don't rule out a panic or running out of mem
   and the count of recomputed days is the number that were really worked out.
 - **Revised days.** Both commands keep the earlier revisions. They add each published day that
   changed or disappeared and each late day, once and with its true old and new values, and no other.
+  A day is late if its station has published that date or a later one that isn't in the future. The
+  old values are those in state.bin, which is ahead of flows.csv if the last run was cut short.
 - **Publishing.** Nothing is saved unless both servers were read. The state is saved first, then the
-  revised days and then the flows, all from that one state, and a failed save stops the rest. A
-  flagged day's flow cell is blank.
+  revised days and then the flows, all from that one state, and a failed save stops the rest. A run
+  that succeeds has saved all three. A flagged day's flow cell is blank.
 
 Only tested, by examples, a plain model and simulated failures:
 - that the right addresses are requested, that their JSON is read correctly, and that a good answer
   is accepted, even with a level that's too large to keep exactly;
-- that a day begins at midnight in Amazon Time, and the date on a revision;
+- that a day begins at midnight in Amazon Time, and that today's date comes from the clock, both
+  for a revision and for what counts as the future;
 - the files' names, the rest of writing the CSV, and the summary line;
 - that a crash, a power cut or a second run at the same time loses nothing.
 
