@@ -16,19 +16,19 @@ SPEC.md is a brief, so these were decided without the team. Each one changes wha
   Withdrawing the change doesn't help, so the feed's history has to be edited. A level with float
   noise, such as 5.1000000000000005, is enough. It could be rounded to a millimeter instead.
 - **Can the feed number a change 0, or send one after a higher number?** It's taken not to. Numbers
-  may have gaps, so a change that's left out can't be noticed, and is never asked for again. The same
-  goes for a feed that's restored from a backup under its old name, once it has grown past where it
-  was. Updates then differ from a rebuild with no warning. A scheduled `rebuild` would mend both,
-  though not a change that's numbered 0.
+  may have gaps, so a change that's left out can't be noticed, and is never asked for again. The
+  same goes for a feed that's restored from a backup under its old name, once it has grown past
+  where it was. Updates then differ from a rebuild with no warning. A scheduled `rebuild` would mend
+  both, though not a change that's numbered 0.
 - **Should a field that the program doesn't know be refused?** It's ignored, so that servers can add
   some. But a last table with `to` in place of `until` stays in force forever.
 - **Should a station that drops off the rating server's list stop the run?** It doesn't. Its days
   turn to `no_zero` and are listed as revised, so an empty list blanks every flow until it's mended.
 - **Can a station's name be spelled in two ways?** It's taken not to be. Names are compared byte by
   byte, so a withdrawal does nothing if its "Ó" is an O and an accent, and the reading's isn't.
-- **How should users learn that the folder was restored, or begun again?** They aren't told. Revision
-  numbers since the backup are used again, and a day that was first published since then can change
-  without being listed. Users have to load flows.csv afresh.
+- **How should users learn that the folder was restored, or begun again?** They aren't told.
+  Revision numbers since the backup are used again, and a day that was first published since then
+  can change without being listed. Users have to load flows.csv afresh.
 
 ## Rules that must always hold
 1. Each reading uses the gauge zero and the table that were in force when it was taken.
@@ -59,7 +59,7 @@ SPEC.md is a brief, so these were decided without the team. Each one changes wha
   over 10,000,000 m³/s. A level can be any size, and a wild one is flagged.
 - If state.bin is damaged, or is missing beside a revised.csv, both commands refuse to run, since
   starting again would erase the list of revised days.
-- Nothing is saved if it would remove or change a line of revised.csv, as when state.bin alone comes
-  from a backup, or the list was edited. A list that's missing or cut short is written again.
+- Nothing is saved if it would remove or change a line of revised.csv, as when state.bin alone
+  comes from a backup, or the list was edited. A list that's missing or cut short is written again.
 - A second run on the same folder waits for the first.
 - A station name that a spreadsheet would run as a formula is published with a `'` before it.
