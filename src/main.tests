@@ -99,6 +99,37 @@ fn lines_of(path: Str) -> List<Text> {
   rows[1..].map(cells => cells.join(","))
 }
 
+// The bytes of each file that a run keeps.
+fn saved_files() -> List<List<u8>?> {
+  ["state.bin", "revised.csv", "flows.csv"].map(name => read_file_bytes("out/{name}"))
+}
+
+// From 2020 on, the zero is at 10 m, and the flow rises from 0 at 10 m to 1,000 at 20 m.
+const straight_rating_json = `
+  {
+    "zeros": [{"from": "2020-01-01T00:00:00-04:00", "elevation": 10}],
+    "tables": [{
+      "from": "2020-01-01T00:00:00-04:00",
+      "points": [{"height": 10, "flow": 0}, {"height": 20, "flow": 1000}]
+    }]
+  }
+  `
+
+fn list_both_stations() {
+  for id in ["manaus", "obidos"] { Peers.set_rating(id, straight_rating_json) }
+}
+
+// Sends an automatic reading on this day of March, with its level just as it's written here.
+fn read_at_noon(id: Str, day: Int, level: Str) {
+  Peers.send_json(noon_reading(Peers.changes.size + 1, id, day, level))
+}
+
+fn noon_reading(sequence: Int, id: Str, day: Int, level: Str) -> Text {
+  "\{\"sequence\": {sequence}, \"type\": \"reading\", \"station\": \"{id}\", "
+    + "\"time\": \"2026-03-{day.zero_pad(2)}T12:00:00-04:00\", \"source\": \"automatic\", "
+    + "\"level\": {level}}"
+}
+
 // ## Publishing flows
 
 test "it publishes each day's flow and label, by station and date" {
@@ -165,6 +196,70 @@ test "a broken sensor's level is flagged until it's withdrawn, and holds nothing
     Peers.send("obidos", at("03-01T07:00"), "automatic", none)
     expect run_command(each("update out", "rebuild out")).exit_code == 0
     expect lines_of("out/flows.csv") == ["obidos,2026-03-02,500.000,fair,manual"]
+  })
+}
+
+// ## Numbers with extra decimal places
+
+test "a level with float noise is its rounded value, so correcting it to that changes nothing" {
+  with_servers(() => {
+    list_both_stations()
+    read_at_noon("obidos", 1, "5.1000000000000005")
+    expect run_command("update out")
+      == CommandResult { stdout: "days: 1, recomputed: 1, revised: 0\n" }
+    expect lines_of("out/flows.csv") == ["obidos,2026-03-01,510.000,fair,automatic"]
+
+    read_at_noon("obidos", 1, "5.1")
+    expect run_command("update out").stdout == "days: 1, recomputed: 0, revised: 0\n"
+  })
+}
+
+test "a level is rounded by its digits, with halves away from zero, before it meets the table" {
+  with_servers(() => {
+    list_both_stations()
+    levels = [
+      "5.0005", "5.00049999999999999999999", "10.0004", "10.0005", "-0.0004", "-0.0005", "1e-400",
+      "-3.4028235e38",
+    ]
+    for index, level in levels { read_at_noon("obidos", index + 1, level) }
+
+    expect run_command("update out").exit_code == 0
+    expect lines_of("out/flows.csv") == [
+      "obidos,2026-03-01,500.100,fair,automatic",
+      "obidos,2026-03-02,500.000,fair,automatic",
+      "obidos,2026-03-03,1000.000,fair,automatic",
+      "obidos,2026-03-04,,above_table,automatic",
+      "obidos,2026-03-05,0.000,fair,automatic",
+      "obidos,2026-03-06,,below_table,automatic",
+      "obidos,2026-03-07,0.000,fair,automatic",
+      "obidos,2026-03-08,,below_table,automatic",
+    ]
+  })
+}
+
+test "a rating is rounded before it's used, compared or checked" {
+  with_servers(() => {
+    list_both_stations()
+    read_at_noon("obidos", 1, "10")
+    noisy = straight_rating_json
+      .replace(`"elevation": 10`, `"elevation": 10.000000000000002`)
+      .replace(`"height": 20, "flow": 1000`, `"height": 19.9996, "flow": 999.9995`)
+    Peers.set_rating("obidos", noisy)
+    expect run_command("update out").exit_code == 0
+    expect lines_of("out/flows.csv") == ["obidos,2026-03-01,1000.000,fair,automatic"]
+
+    list_both_stations()
+    expect run_command("update out").stdout == "days: 1, recomputed: 0, revised: 0\n"
+
+    saved = saved_files()
+    Peers.set_rating(
+      "obidos",
+      noisy.replace(`"height": 10`, `"height": 10.0001`).replace("19.9996", "10.0004"),
+    )
+    run = run_command("update out")
+    expect run.exit_code == 1 and run.stderr.contains("obidos")
+    expect run.stderr.contains("heights must rise")
+    expect saved_files() == saved
   })
 }
 
