@@ -36,3 +36,32 @@ pub fn sample_rating() -> Rating {
 }
 
 pub fn march(day: Int) -> time.Date { time.Date.of(2026, 3, day) else panic("no March {day}") }
+
+pub type Digit = Int where 0 <= it <= 9
+pub type PointShift = Int where -25 <= it <= 25
+pub type Notation = plain | quoted | exponent(PointShift)
+
+// One of the ways to write a number that's within half a thousandth of a given one.
+pub data Noise { fourth_place: Digit, later_places: List<Digit>, notation: Notation }
+
+// Writes a JSON number that rounds to this many thousandths. It's built from the answer, so it does
+// no rounding of its own.
+pub fn Noise.around(self, thousandths: Int) -> Text {
+  if thousandths == 0 and @fourth_place >= 5 {
+    return Noise { ..self, fourth_place: @fourth_place - 5 }.around(0)
+  }
+
+  kept = i128(thousandths).abs() - if @fourth_place >= 5 { 1 } else { 0 }
+  extra = ([@fourth_place] + @later_places).map(digit => "{digit}").join("")
+  shift = if @notation is :exponent(places) { places } else { 0 }
+  padding = "0".repeat(30)
+  digits = "{padding}{kept}{extra}{"0".repeat(max(-shift, 0))}"
+  point = padding.size + "{kept}".size - 3 - shift
+  whole = digits[min(digits.skip(0, "0"), point - 1)..point]
+  number = "{if thousandths < 0 { "-" } else { "" }}{whole}.{digits[point..]}"
+  match @notation {
+    :plain => number
+    :quoted => "\"{number}\""
+    :exponent(_) => "{number}e{shift}"
+  }
+}

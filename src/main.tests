@@ -7,7 +7,7 @@ import server/scenarios {
   peer_address, read_file, read_file_bytes, remove_file, wait, run_command, set_peer,
   set_peer_behavior, write_file,
 }
-import ./helpers { at, sample_rating_json }
+import ./helpers { Noise, at, sample_rating_json }
 import ./model { Lag, Level, Model, Site, Slot, Survey }
 import ./rating
 
@@ -260,6 +260,35 @@ test "a rating is rounded before it's used, compared or checked" {
     expect run.exit_code == 1 and run.stderr.contains("obidos")
     expect run.stderr.contains("heights must rise")
     expect saved_files() == saved
+  })
+}
+
+// In thousandths. Some of these put a level beyond its table, or make a rating unusable.
+type Amount = Int where -1000 <= it <= 30_000
+
+// Runs a new feed of one level, with this elevation and this height and flow at the table's top.
+fn outcome_of_numbers(numbers: [Text]) -> (CommandResult, List<List<u8>?>) {
+  [level, elevation, height, flow] = numbers else panic("there are four")
+  for name in ["state.bin", "revised.csv", "flows.csv"] { remove_file("out/{name}") }
+  Peers.replace_feed("main")
+  read_at_noon("obidos", 1, level)
+  Peers.set_rating(
+    "obidos",
+    straight_rating_json
+      .replace(`"elevation": 10`, "\"elevation\": {elevation}")
+      .replace(`"height": 10`, `"height": -0.5`)
+      .replace(`"height": 20, "flow": 1000`, "\"height\": {height}, \"flow\": {flow}"),
+  )
+  (run_command("update out"), saved_files())
+}
+
+test "a number with extra decimal places gives just what its rounded value gives" (
+  numbers: [(Amount, Noise); 4],
+) {
+  with_servers(() => {
+    noisy = outcome_of_numbers(numbers.map(((amount, noise)) => noise.around(amount)))
+    expect noisy
+      == outcome_of_numbers(numbers.map(((amount, _)) => "{rating.Meters.units(amount)}"))
   })
 }
 
