@@ -13,8 +13,7 @@ SPEC.md is a brief, so these were decided without the team. Each one changes wha
   12 hours, or more. So hand readings at 07:00 and 17:00 make a fair day.
 - **Should one unreadable change or table stop every station?** It does, until its server mends it.
   A skipped change could be a withdrawal, and a skipped table would leave stale flows in place.
-  Withdrawing the change doesn't help, so the feed's history has to be edited. A level with float
-  noise, such as 5.1000000000000005, is enough. It could be rounded to a millimeter instead.
+  Withdrawing the change doesn't help, so the feed's history has to be edited.
 - **Can the feed number a change 0, or send one after a higher number?** It's taken not to. Numbers
   may have gaps, so a change that's left out can't be noticed, and is never asked for again. The
   same goes for a feed that's restored from a backup under its old name, once it has grown past
@@ -40,6 +39,7 @@ SPEC.md is a brief, so these were decided without the team. Each one changes wha
    stayed the same isn't.
 7. A run that fails or is killed never leaves half a file, or loses a revision. It may leave
    revised.csv ahead of flows.csv until the next run, but never behind.
+8. A number with extra decimal places gives just what its rounded value would give.
 
 ## Other rules
 - If a hand reading and an automatic one have the same time, the mean uses the hand reading. Either
@@ -57,6 +57,7 @@ SPEC.md is a brief, so these were decided without the team. Each one changes wha
   server is a failure.
 - A rating is refused if it has an elevation beyond 10,000 m either way, or a flow that's negative or
   over 10,000,000 m³/s. A level can be any size, and a wild one is flagged.
+- A length or a flow may be sent in quotes if it has no exponent, and is rounded in the same way.
 - If state.bin is damaged, or is missing beside a revised.csv, both commands refuse to run, since
   starting again would erase the list of revised days.
 - Nothing is saved if it would remove or change a line of revised.csv, as when state.bin alone

@@ -43,8 +43,10 @@ run refuses to overwrite lines that it didn't write.
 folder together.
 
 ## What the servers send
-Times are RFC 3339, with an offset. Lengths are in meters and flows in m³/s, with at most three
-decimal places. A response may be up to 16 MB.
+Times are RFC 3339, with an offset. Lengths are in meters and flows in m³/s. Each is rounded to
+three decimal places by its digits as sent, with halves away from zero. From then on the rounded
+number is the number: for a table's range, for the checks on a rating, and for whether anything
+changed. A response may be up to 16 MB.
 
 `GET $LEVELS_URL/changes?after=0` gives a page of the changes after that number, in rising order.
 Numbers are 1 or more, and may have gaps. `latest` is the number of the feed's last change. If its
@@ -106,6 +108,8 @@ Proved, for every input. The proofs don't rule out a panic or running out of mem
 Only tested, by examples, a plain model and simulated failures:
 - that the right addresses are requested, that their JSON is read correctly, and that a good answer
   is accepted, even with a level that's too large to keep exactly;
+- that each number is rounded as described, so that extra decimal places give just what the rounded
+  value gives. The proofs above begin with the rounded numbers;
 - that a day begins at midnight in Amazon Time, and that today's date comes from the clock, both
   for a revision and for what counts as the future;
 - the files' names, the rest of writing the CSV, and the summary line;

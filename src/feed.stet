@@ -7,6 +7,7 @@ import ./calendar
 import ./ledger { Change, Ledger, have_same_readings, is_applied }
 import ./rating { Meters }
 import ./readings { Reading, Source, same_members_are_equal }
+import ./rounding { Rounded }
 
 pub type Feed { api: web.Client }
 
@@ -30,36 +31,10 @@ pub data ReadingEntry {
   station: StationId,
   time: Moment,
   source: Source,
-  level: Level,
+  level: Rounded,
 }
 
 pub data WithdrawalEntry { sequence: Sequence, station: StationId, time: Moment, source: Source }
-
-// A broken sensor can send a number that's too large for Meters, such as 3.4e38. It's kept as the
-// largest of its sign, which is beyond every table too.
-pub data Level { meters: Meters }
-
-pub Level is StandIn {
-  rejection = "must be a number with at most three decimal places"
-
-  fn stand_in(self) -> json.RawJson { json.encode_raw(@meters) }
-
-  fn from_stand_in(take sent: json.RawJson) -> Level? {
-    Level { meters: try (json.try_decode<Meters>(sent.text()) else wild_level(sent.text())) }
-  }
-}
-
-// Returns none unless the text is a number beyond the range of Meters.
-fn wild_level(text: Str) -> Meters? {
-  number = try json.Number.of(text)
-  (lowest, highest) = (Meters.units(Int.min_value()), Meters.units(Int.max_value()))
-  if number.compare(as_number(lowest)) == -1 { return lowest }
-  if number.compare(as_number(highest)) == 1 { highest } else { none }
-}
-
-fn as_number(meters: Meters) -> json.Number {
-  json.Number.of("{meters}") else panic("a decimal's text is a JSON number")
-}
 
 pub fn at(url: Url) -> Feed {
   Feed { api: web.Client { site: web.site(url), timeout: 60s, retry: web.Retry {} } }
@@ -177,7 +152,7 @@ fn Entry.numbered_change(self) -> (Sequence, Change) {
     :withdrawal(sent) => (sent.sequence, sent.station, sent.time, sent.source)
   }
 
-  level: Meters? = if self is :reading(sent) { sent.level.meters } else { none }
+  level: Meters? = if self is :reading(sent) { Meters.units(sent.level.thousandths) } else { none }
 
   when = calendar.local_time(time) else {
     if time < Moment.epoch() { fail error.other("change {sequence} is before the year 0") }
@@ -267,7 +242,7 @@ spec fn Entry.sequence(self) -> Int {
 
 spec fn Entry.level(self) -> Meters? {
   match self {
-    :reading(sent) => sent.level.meters
+    :reading(sent) => Meters.units(sent.level.thousandths)
     :withdrawal(_) => none
   }
 }

@@ -76,7 +76,6 @@ test "a feed that repeats itself, runs backward or stops short is refused" {
 test "a change that can't be read is never skipped or guessed at" {
   good = page(1, [reading(1)])
   expect refusal([good.replace("5.25", "null")]).contains("changes[0].level")
-  expect refusal([good.replace("5.25", "5.2501")]).contains("changes[0].level")
   expect refusal([good.replace("manual", "radar")]).contains("changes[0].source")
   expect refusal([good.replace("obidos", "")]).contains("changes[0].station")
   expect refusal([good.replace("reading", "note")]).contains("changes[0]")
@@ -126,7 +125,13 @@ test "a level at the edge of what can be kept exactly is flagged too" {
   expect outcome_of("-9223372036854775.{digits}") == :flagged(:below_table)
 }
 
-test "a level that's only too fine, or isn't a number, is never taken for a wild one" {
-  level = each("1e-400", "-1e-7", "-5.2501", "true", "[1e40]", `"high"`)
+test "a level that's only too fine is never taken for a wild one" {
+  expect outcome_of(each("1e-400", "-1e-7")) == :flow(0, :poor)
+  expect outcome_of("5.2501") == :flow(525, :poor)
+  expect outcome_of("-5.2501") == :flagged(:below_table)
+}
+
+test "a level that isn't a number is never taken for a wild one" {
+  level = each("true", "[1e40]", `"high"`)
   expect refusal([page(1, [reading(1).replace("5.25", level)])]).contains("changes[0].level")
 }

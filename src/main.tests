@@ -263,6 +263,34 @@ test "a rating is rounded before it's used, compared or checked" {
   })
 }
 
+test "a rating's limits apply to its rounded numbers" {
+  with_servers(() => {
+    read_at_noon("obidos", 1, "5")
+    (original, within, beyond) = each(
+      (`"elevation": 10`, `"elevation": -10000.0004`, `"elevation": -10000.0005`),
+      (`"height": 20`, `"height": 10000.0004`, `"height": 3.4e38`),
+      (`"flow": 0`, `"flow": -0.0004`, `"flow": -0.0005`),
+      (`"flow": 0`, `"flow": 1000.0004`, `"flow": 1000.0005`),
+      (`"flow": 1000`, `"flow": 10000000.0004`, `"flow": 10000000.0005`),
+    )
+    Peers.set_rating("obidos", straight_rating_json.replace(original, within))
+    expect run_command("update out").exit_code == 0
+    Peers.set_rating("obidos", straight_rating_json.replace(original, beyond))
+    run = run_command("update out")
+    expect run.exit_code == 1 and run.stderr.contains("station obidos")
+  })
+}
+
+test "rounding a rating leaves the rest of it as it was sent" {
+  with_servers(() => {
+    read_at_noon("obidos", 1, "5")
+    field = each(`"until": null`, `"until": "9999-12-31T23:59:59-04:00"`, `"to": [1.0001]`)
+    Peers.set_rating("obidos", straight_rating_json.replace(`"from"`, "{field}, \"from\""))
+    expect run_command("update out").exit_code == 0
+    expect lines_of("out/flows.csv") == ["obidos,2026-03-01,500.000,fair,automatic"]
+  })
+}
+
 // In thousandths. Some of these put a level beyond its table, or make a rating unusable.
 type Amount = Int where -1000 <= it <= 30_000
 

@@ -4,12 +4,19 @@ import json { Json }
 import tasks
 import web
 import ./rating { Rating }
+import ./rounding { Rounded }
 
 const max_calls_at_once = 8
 
 pub type RatingServer { api: web.Client }
 
 data Index is Json { stations: List<Text> }
+
+// A Rating as it's sent. Reading one only rounds its numbers, and leaves the checks to Rating.
+data SentRating is Json { zeros: List<SentZero>, tables: List<SentTable> }
+data SentZero { from: json.RawJson, until: json.RawJson?, elevation: Rounded }
+data SentTable { from: json.RawJson, until: json.RawJson?, points: List<SentPoint> }
+data SentPoint { height: Rounded, flow: Rounded }
 
 pub fn at(url: Url) -> RatingServer {
   RatingServer { api: web.Client { site: web.site(url), timeout: 60s, retry: web.Retry {} } }
@@ -44,7 +51,9 @@ pub fn RatingServer.ratings(self, ids: [Text]) -> Map<Text, Rating> {
 fn RatingServer.fetch_index(self) -> List<Text> { @api.get_json<Index>("/stations").stations }
 
 fn RatingServer.fetch_rating(self, id: Text) -> Rating {
-  @api.get_json<Rating>("/rating?station={id}") catch e { fail error.other("station {id}: {e}") }
+  json.decode<Rating>(json.encode(@api.get_json<SentRating>("/rating?station={id}"))) catch e {
+    fail error.other("station {id}: {e}")
+  }
 }
 
 // Whether all that the server has said so far agrees with these ratings.
