@@ -423,6 +423,76 @@ test "a reading with a mistyped year doesn't make new days count as revised" {
   })
 }
 
+// ## Stations that aren't on the rating server's list
+
+fn publish_both_stations() {
+  list_both_stations()
+  for id in ["manaus", "obidos"] { read_at_noon(id, 1, "5") }
+  expect run_command("update out").stdout == "days: 2, recomputed: 2, revised: 0\n"
+}
+
+test "an empty list stops an update, and leaves no trace once the list is back" {
+  with_servers(() => {
+    publish_both_stations()
+    saved = saved_files()
+    read_at_noon("manaus", 2, "6")
+    for id in ["manaus", "obidos"] { Peers.drop_rating(id) }
+    run = run_command("update out")
+    expect run.exit_code == 1 and saved_files() == saved
+    expect ["manaus", "2 stations", "rebuild"].all(words => run.stderr.contains(words))
+
+    list_both_stations()
+    expect run_command("update out").stdout == "days: 3, recomputed: 1, revised: 0\n"
+    expect lines_of("out/revised.csv").is_empty()
+  })
+}
+
+test "only a rebuild retires a station" {
+  with_servers(() => {
+    publish_both_stations()
+    Peers.drop_rating("obidos")
+    run = run_command("update out")
+    expect run.exit_code == 1
+      and run.stderr.contains("obidos")
+      and run.stderr.contains("1 station ")
+
+    expect run_command("rebuild out").stdout == "days: 2, recomputed: 2, revised: 1\n"
+    expect lines_of("out/flows.csv").last() == "obidos,2026-03-01,,no_zero,automatic"
+    expect run_command("update out").stdout == "days: 2, recomputed: 0, revised: 0\n"
+  })
+}
+
+test "a station needn't be listed if it's new, or has no reading left" {
+  with_servers(() => {
+    publish_both_stations()
+    Peers.send("obidos", at("03-01T12:00"), "automatic", none)
+    read_at_noon("tefe", 1, "5")
+    Peers.drop_rating("obidos")
+    expect run_command("update out").stdout == "days: 2, recomputed: 1, revised: 1\n"
+    expect lines_of("out/flows.csv")
+      == ["manaus,2026-03-01,500.000,fair,automatic", "tefe,2026-03-01,,no_zero,automatic"]
+  })
+}
+
+test "a station has to be listed even if its published day is corrected, or gives way to another" {
+  with_servers(() => {
+    publish_both_stations()
+    Peers.send("obidos", at("03-01T12:00"), "automatic", none)
+    read_at_noon("obidos", each(1, 2), "6")
+    Peers.drop_rating("obidos")
+    expect run_command("update out").exit_code == 1
+  })
+}
+
+test "a listed station that has no zeros is flagged" {
+  with_servers(() => {
+    publish_both_stations()
+    Peers.set_rating("obidos", `{"zeros": [], "tables": []}`)
+    expect run_command("update out").stdout == "days: 2, recomputed: 1, revised: 1\n"
+    expect lines_of("out/flows.csv").last() == "obidos,2026-03-01,,no_zero,automatic"
+  })
+}
+
 // ## Failures
 
 test "losing the state doesn't erase the list of revised days" {
