@@ -7,6 +7,7 @@ import cli
 import error
 import io
 import settings
+import time { Date }
 import ./calendar
 import ./daily
 import ./feed
@@ -116,6 +117,21 @@ fn run(command: Command) {
     last folder.load returned saved
       and last calendar.date_of returned today
       and is_recorded(saved.history, state.history, saved.ledger.rows(), state.ledger.rows(), today)
+  }
+
+  // An update never blanks a published flow because its station is missing from the list.
+  claim before folder.publish(_, state) {
+    command is :rebuild(_)
+      or (last folder.load returned saved and every served: Map<Text, Rating> {
+        if rating_server.was_served(served) and saved.ledger.is_sound() {
+          every id: Text, date: Date {
+            if saved.ledger.row_on(id, date)?.outcome is some(:flow(_, _))
+                and state.ledger.row_on(id, date) is not none {
+              served.has(id)
+            }
+          }
+        }
+      })
   }
 
   // An update carries on from the saved rows, and never starts again.

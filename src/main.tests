@@ -671,6 +671,7 @@ type Step =
   | correct(pick: u8, Level?)
   | survey(Site, Survey?)
   | update
+  | rebuild
 
 // What the servers hold now and held at the last update, and what the updates have published.
 data World {
@@ -704,15 +705,32 @@ fn World.standing(self, pick: u8) -> Slot? {
   if @now.levels.is_empty() { none } else { @now.levels.keys()[Int(pick) % @now.levels.size] }
 }
 
-fn World.update_and_compare(edit self) {
+// Returns whether the update was accepted.
+fn World.update_and_compare(edit self) -> Bool {
+  missing = @now.missing_from_list(@updated)
+  if missing.is_empty() {
+    @run_and_compare("update out", @now.affected_days(@updated, @corrected_days).size)
+    return true
+  }
+
+  saved = saved_files()
+  run = run_command("update out")
+  expect run.exit_code == 1 and saved_files() == saved
+  expect missing.any(site => run.stderr.contains(site.name))
+  expect run.stderr.contains(" {missing.size} station")
+  false
+}
+
+fn World.rebuild_and_compare(edit self) { @run_and_compare("rebuild out", @now.rows().size) }
+
+fn World.run_and_compare(edit self, command: Str, recomputed: Int) {
   rows = @now.rows()
-  affected = @now.affected_days(@updated, @corrected_days)
   lines = @now.revised(@updated, @published_days)
   if not lines.is_empty() { @revision_count += 1 }
   for line in lines { @revised.push("{@revision_count},2027-03-01,{line}") }
 
-  summary = "days: {rows.size}, recomputed: {affected.size}, revised: {lines.size}\n"
-  expect run_command("update out") == CommandResult { stdout: summary }
+  summary = "days: {rows.size}, recomputed: {recomputed}, revised: {lines.size}\n"
+  expect run_command(command) == CommandResult { stdout: summary }
   expect lines_of("out/flows.csv") == rows.map((day, row) => "{day},{row}")
   expect lines_of("out/revised.csv") == @revised
 
@@ -728,10 +746,10 @@ test "every update matches the model, and the last matches a rebuild" (
   set_time_limit(120s)
   with_servers(() => {
     var world = World {}
-    world.update_and_compare()
+    expect world.update_and_compare()
     for site in Site.all { world.send_survey(site, first_survey) }
 
-    for step in steps + [Step.update] {
+    for step in steps {
       match step {
         :read(slot, level) => world.send_level(slot, level)
         :read_all_day(site, level, lags) => for tick in 12..24 {
@@ -745,8 +763,15 @@ test "every update matches the model, and the last matches a rebuild" (
           world.send_level(slot, level)
         }
         :survey(site, survey) => world.send_survey(site, survey)
-        :update => world.update_and_compare()
+        :update => { _ = world.update_and_compare() }
+        :rebuild => world.rebuild_and_compare()
       }
+    }
+
+    // If a station has to be retired, that takes a rebuild. The update after it is accepted.
+    if not world.update_and_compare() {
+      world.rebuild_and_compare()
+      expect world.update_and_compare()
     }
 
     expect run_command("rebuild fresh").exit_code == 0

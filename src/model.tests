@@ -161,6 +161,15 @@ pub fn Model.rows(self) -> Map<Text, Text> {
   rows
 }
 
+// The stations that had a flow in `published`, still have a reading, and aren't on the list.
+pub fn Model.missing_from_list(self, published: Model) -> List<Site> {
+  Site.all.filter(site => {
+    published.rows().any((day, row) => day.starts_with(site.name) and not row.starts_with(","))
+      and @levels.keys().any(slot => slot.site == site)
+      and not @surveys.has(site)
+  })
+}
+
 // The days that have been corrected, or that have a reading under another zero or table than
 // they had before.
 pub fn Model.affected_days(self, before: Model, corrected: Set<Text>) -> Set<Text> {
