@@ -21,8 +21,6 @@ SPEC.md is a brief, so these were decided without the team. Each one changes wha
   both, though not a change that's numbered 0.
 - **Should a field that the program doesn't know be refused?** It's ignored, so that servers can add
   some. But a last table with `to` in place of `until` stays in force forever.
-- **Should a station that drops off the rating server's list stop the run?** It doesn't. Its days
-  turn to `no_zero` and are listed as revised, so an empty list blanks every flow until it's mended.
 - **Can a station's name be spelled in two ways?** It's taken not to be. Names are compared byte by
   byte, so a withdrawal does nothing if its "Ó" is an O and an accent, and the reading's isn't.
 - **How should users learn that the folder was restored, or begun again?** They aren't told.
@@ -40,6 +38,7 @@ SPEC.md is a brief, so these were decided without the team. Each one changes wha
 7. A run that fails or is killed never leaves half a file, or loses a revision. It may leave
    revised.csv ahead of flows.csv until the next run, but never behind.
 8. A number with extra decimal places gives just what its rounded value would give.
+9. An update never blanks a published flow because its station is missing from the list.
 
 ## Other rules
 - If a hand reading and an automatic one have the same time, the mean uses the hand reading. Either
@@ -53,8 +52,10 @@ SPEC.md is a brief, so these were decided without the team. Each one changes wha
   that's still to come, by the machine's clock, doesn't count.
 - Withdrawing a reading that isn't there does nothing. To correct a reading's time, the feed
   withdraws it and sends a new one.
-- A station that the rating server doesn't list has its days flagged `no_zero`. A 404 from either
-  server is a failure.
+- A station with a published flow has to be listed while it has a reading on any day, even another
+  one. A run that was cut short after it saved state.bin counts as having published, so an update
+  can finish a rebuild that retired a station.
+- A listed station that has no zeros is flagged `no_zero`. A 404 from either server is a failure.
 - A rating is refused if it has an elevation beyond 10,000 m either way, or a flow that's negative or
   over 10,000,000 m³/s. A level can be any size, and a wild one is flagged.
 - A length or a flow may be sent in quotes if it has no exponent, and is rounded in the same way.

@@ -18,6 +18,10 @@ Build it with `stet build`, which writes tmp/main. To try it on made-up readings
 every day again. Both keep the list of revised days. The exit code is 1 if a server fails or sends
 something unusable, 2 for a wrong argument or setting, and 3 for a problem with the folder.
 
+`update` exits with 1 and saves nothing if a station has a published flow, still has a reading, and
+isn't on the rating server's list. `rebuild` accepts any list, so it's the way to retire a station.
+Its days are then flagged `no_zero`, like those of any other station that isn't listed.
+
 The whole record is held in memory. With 14 million readings (40 stations for 10 years), an update
 took 2.5 s, and no run needed more than 600 MB.
 
@@ -94,6 +98,9 @@ Proved, for every input. The proofs don't rule out a panic or running out of mem
   This takes it that the feed keeps its history and leaves no change out of a page, and that the
   state.bin that's read is one that this release wrote from that feed. Those bytes are proved to
   read back as the state that was saved.
+- **The list of stations.** An update only succeeds if each station that had a flow in state.bin,
+  and still has a reading, is on the list. So it never blanks a flow because its station is missing.
+  Only such a station makes a run refuse the list.
 - **Recomputing.** An update carries on from the saved rows. A day is only worked out again if a
   change altered its readings, or one of them has another zero or table. That happens once in a run,
   and the count of recomputed days is the number that were really worked out.

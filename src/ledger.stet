@@ -55,6 +55,24 @@ pub fn Ledger.station_ids(self) -> List<Text> {
   @stations.keys()
 }
 
+pub spec fn Ledger.has_flow_on(self, id: Text, date: Date) -> Bool {
+  @row_on(id, date)?.outcome is some(:flow(_, _))
+}
+
+pub fn Ledger.ids_with_flows(self) -> List<Text> {
+  claim every id: Text {
+    result.has(id) == any date: Date { @has_flow_on(id, date) }
+  }
+
+  @stations.keys().filter(id => @stations[id].has_flows())
+}
+
+pub fn Ledger.has_readings(self, id: Text) -> Bool {
+  claim result == any date: Date { not @readings_on(id, date).is_empty() }
+
+  @stations.get(id) is some(found) and found.has_readings()
+}
+
 // Whether the reading that the change names is as it says, and all the others are as they were.
 pub spec fn is_applied(was: Ledger, now: Ledger, change: Change) -> Bool {
   every id: Text, date: Date {
@@ -96,6 +114,9 @@ pub fn Ledger.settle(edit self, ratings: Map<Text, Rating>) -> Int {
   claim every id: Text { @has_station(id) == (old self).has_station(id) }
 
   claim every id: Text, date: Date { @readings_on(id, date) == (old self).readings_on(id, date) }
+  claim every id: Text, date: Date {
+    @row_on(id, date) is none or not @readings_on(id, date).is_empty()
+  }
 
   // A day is only recomputed if a correction made it stale, or its zero or table has changed.
   claim before Station.refresh(found) {

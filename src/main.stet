@@ -7,6 +7,7 @@ import cli
 import error
 import io
 import settings
+import system
 import time { Date }
 import ./calendar
 import ./daily
@@ -55,6 +56,24 @@ fn catch_up(servers: Servers, edit state: State) -> Int {
   claim identical(state.history, (old state).history)
   claim if succeeds { result == daily.row.calls.size }
 
+  // It only succeeds if each station that had a flow, and still has a reading, is on the list.
+  claim every served: Map<Text, Rating>, id: Text {
+    if succeeds and rating_server.was_served(served) and must_be_listed(old state, state, id) {
+      served.has(id)
+    }
+  }
+
+  // Once both servers have been read, nothing else stops it.
+  claim if fails and rating_server.RatingServer.ratings returned _ {
+    any rating_server.RatingServer.ratings(_, _) returned listed {
+      any id: Text { must_be_listed(old state, state, id) and not listed.has(id) }
+    }
+  }
+
+  // This comes first, since a change clears its day's row. A rebuild begins with no rows, so it
+  // accepts any list.
+  had_flows = state.ledger.ids_with_flows()
+
   state.position = servers.levels.follow(state.position, edit state.ledger) catch e {
     fail match e {
       feed.Replaced(_) => Failure.server("the feed was replaced or rewound, so run a rebuild")
@@ -66,6 +85,9 @@ fn catch_up(servers: Servers, edit state: State) -> Int {
     fail Failure.server("can't get the ratings: {e}")
   }
 
+  missing = had_flows.filter(id => not ratings.has(id) and state.ledger.has_readings(id))
+  if not missing.is_empty() { fail short_list(missing) }
+
   recomputed = state.ledger.settle(ratings)
   prove every served: Map<Text, Rating> {
     if rating_server.was_served(served) and (old state).ledger.is_sound() {
@@ -76,6 +98,20 @@ fn catch_up(servers: Servers, edit state: State) -> Int {
   }
 
   recomputed
+}
+
+spec fn must_be_listed(was: State, now: State, id: Text) -> Bool {
+  (any date: Date { was.ledger.has_flow_on(id, date) })
+    and any date: Date { not now.ledger.readings_on(id, date).is_empty() }
+}
+
+fn short_list(missing: [Text]) -> Failure {
+  require not missing.is_empty()
+
+  count = system.unquoted_line(missing.size.with_noun("station"))
+  problem: LogLine =
+    "the rating server's list lacks {count} with published flows, such as {missing[0]}"
+  :server("{problem}: mend the list, or run `rebuild`, which accepts it and blanks those flows")
 }
 
 fn run(command: Command) {
@@ -123,10 +159,9 @@ fn run(command: Command) {
   claim before folder.publish(_, state) {
     command is :rebuild(_)
       or (last folder.load returned saved and every served: Map<Text, Rating> {
-        if rating_server.was_served(served) and saved.ledger.is_sound() {
+        if rating_server.was_served(served) {
           every id: Text, date: Date {
-            if saved.ledger.row_on(id, date)?.outcome is some(:flow(_, _))
-                and state.ledger.row_on(id, date) is not none {
+            if saved.ledger.has_flow_on(id, date) and state.ledger.row_on(id, date) is not none {
               served.has(id)
             }
           }

@@ -59,6 +59,19 @@ pub fn Station.new() -> Station {
   Station { rating: Rating.empty(), days: Map() }
 }
 
+pub fn Station.has_flows(self) -> Bool {
+  claim result == any date: Date { @row_on(date)?.outcome is some(:flow(_, _)) }
+
+  @days.any((_, day) => day.row?.outcome is some(:flow(_, _)))
+}
+
+// A day whose last reading was withdrawn is still there until the next refresh.
+pub fn Station.has_readings(self) -> Bool {
+  claim result == any date: Date { not @readings_on(date).is_empty() }
+
+  @days.any((_, day) => not day.readings.list.is_empty())
+}
+
 // Adds or corrects a reading, or withdraws it if there's no level.
 pub fn Station.set_reading(edit self, when: LocalTime, source: Source, level: Meters?) {
   claim is_revision(
@@ -122,6 +135,7 @@ pub fn Station.refresh(edit self) -> Size {
   }
 
   claim every date: Date { @readings_on(date) == (old self).readings_on(date) }
+  claim every date: Date { @row_on(date) is none or not @readings_on(date).is_empty() }
   claim @rating == old @rating
 
   // Only stale days are worked out, once each, and the count is the work that was really done.
