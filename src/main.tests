@@ -567,6 +567,32 @@ test "a server that fails leaves the published flows alone" {
   })
 }
 
+test "an unreadable change is reported with its number, its station and the field at fault" {
+  with_servers(() => {
+    list_both_stations()
+    serve_page(41, [noon_reading(41, "manaus", 1, "5")])
+    expect run_command("update out").exit_code == 0
+    saved = saved_files()
+
+    (field, unreadable) = each(
+      ("level", noon_reading(58, "obidos", 2, "null")),
+      ("time", noon_reading(58, "obidos", 2, "5").replace("-04:00", "")),
+    )
+    serve_page(58, [noon_reading(57, "manaus", 2, "6"), unreadable])
+    run = run_command("update out")
+    expect run.exit_code == 1 and saved_files() == saved
+    expect ["58", "obidos", field].all(word => run.stderr.contains(word))
+    expect not ["57", "manaus", "changes["].any(word => run.stderr.contains(word))
+  })
+}
+
+// Has the feed answer every request with this page.
+fn serve_page(latest: Int, changes: [Text]) {
+  body =
+    json.object().put("feed", "main").put("latest", latest).raw_list("changes", changes).finish()
+  set_peer_behavior("levels", Behavior { body })
+}
+
 test "a rating that's missing or can't be used is reported with its station" {
   with_servers(() => {
     send_three_days()
