@@ -98,6 +98,65 @@ test "at either end of the calendar and any offset, a time is accepted or refuse
     == if hours >= -4 { "accepted" } else { "change 1 is after the year 9999" }
 }
 
+type Field = sequence | type | station | time | source | level
+type Damage = missing | null | wrong_type | wrong_value | not_a_number | repeated
+type Gap = Int where 1 <= it <= 1000
+type Gaps = List<Gap> where 1 <= it.size <= 8
+
+// A value that the field may have, and one of the right form that it may not.
+fn Field.values(self, sequence: Int) -> (Text, Text) {
+  match self {
+    :sequence => ("{sequence}", "0.5")
+    :type => (`"reading"`, `"note"`)
+    :station => ("\"gauge-{sequence}\"", `""`)
+    :time => (`"2026-03-01T11:00:00Z"`, `"0000-01-01T00:00:00Z"`)
+    :source => (`"manual"`, `"radar"`)
+    :level => ("5.25", `"high"`)
+  }
+}
+
+fn damaged_reading(sequence: Int, at_fault: Field, damage: Damage) -> Text {
+  members = Field.all.flat_map(field => {
+    (good, wrong) = field.values(sequence)
+    values: List<Text> = match damage {
+      _ if field != at_fault => [good]
+      :missing => []
+      :null => ["null"]
+      :wrong_type => ["[1]"]
+      :wrong_value => [wrong]
+      :not_a_number => ["NaN"]
+      :repeated => [good, good]
+    }
+
+    values.map(value => "\"{field.name}\": {value}")
+  })
+
+  "\{{members.join(", ")}}"
+}
+
+test "any unreadable change is reported by its field, and by its number and station if it has them" (
+  gaps: Gaps,
+  pick: u8,
+) {
+  (field, damage) = (each(Field.all), each(Damage.all))
+  numbers = List.filled_by(gaps.size + 1, count => 1 + gaps[..count].sum())
+  bad = 1 + Int(pick) % gaps.size
+  (previous, number) = (numbers[bad - 1], numbers[bad])
+  entries = numbers[1..].map(each => if each == number { "@" } else { reading(each) })
+  latest = numbers[gaps.size]
+  second =
+    "\{\"feed\": \"main\", \"latest\": {latest}, \"changes\": [{entries.join(", ")}]}".replace(
+      "@",
+      damaged_reading(number, field, damage),
+    )
+
+  lost = if damage == :repeated { none } else { some(field) }
+  change = if lost == :sequence { "the change after {previous}" } else { "change {number}" }
+  station = if lost == :station { "" } else { " (station gauge-{number})" }
+  expect refusal([page(latest, [reading(1)]), second])
+    .starts_with("{change}{station}: {field.name} ")
+}
+
 // Reads a level that's written like this, and converts it. The table runs from 0 m to 13 m.
 fn outcome_of(level: Str) -> daily.Outcome? {
   var followed = follow_pages(Position {}, [page(1, [reading(1).replace("5.25", level)])]).1
