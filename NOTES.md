@@ -56,6 +56,9 @@ SPEC.md is a brief, so these were decided without the team. Each one changes wha
   one. A run that was cut short after it saved state.bin counts as having published, so an update
   can finish a rebuild that retired a station.
 - A listed station that has no zeros is flagged `no_zero`. A 404 from either server is a failure.
+- Only the first unreadable change is reported. If its number can't be read, the message gives that
+  of the change before it. A page that isn't JSON in UTF-8 is reported as a whole, though a NaN is
+  traced to its change.
 - A rating is refused if it has an elevation beyond 10,000 m either way, or a flow that's negative or
   over 10,000,000 m³/s. A level can be any size, and a wild one is flagged.
 - A length or a flow may be sent in quotes if it has no exponent, and is rounded in the same way.

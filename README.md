@@ -65,6 +65,10 @@ for a rebuild.
 
 A reading with the same station, time and source as an earlier one corrects it.
 
+An unreadable change stops every run until the feed mends it. The message gives the field at fault,
+and the change's number and station if they can be read, as in
+`change 58 (station obidos): level must be a number`.
+
 `GET $RATINGS_URL/stations` gives `{"stations": ["obidos"]}`, and
 `GET $RATINGS_URL/rating?station=obidos` gives all of that station's zeros and tables:
 
@@ -119,7 +123,7 @@ Only tested, by examples, a plain model and simulated failures:
   value gives. The proofs above begin with the rounded numbers;
 - that a day begins at midnight in Amazon Time, and that today's date comes from the clock, both
   for a revision and for what counts as the future;
-- the files' names, the rest of writing the CSV, and the summary line;
+- the files' names, the rest of writing the CSV, the summary line, and what a message says;
 - that a crash, a power cut or a second run at the same time loses nothing.
 
 Checked on every run: the order of the feed, its name and whether it was rewound, the rules for

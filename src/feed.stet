@@ -1,6 +1,7 @@
 // The first server: a numbered feed of readings, corrections and withdrawals.
 import error
 import json { Json }
+import system
 import time { Date }
 import web
 import ./calendar
@@ -97,7 +98,50 @@ fn Feed.read_page(self, edit position: Position, edit ledger: Ledger) -> Sequenc
   page.latest
 }
 
-fn Feed.fetch(self, after: Sequence) -> Page { @api.get_json<Page>("/changes?after={after}") }
+// This asks as `get_json` does, but keeps the body, to say which change is at fault.
+fn Feed.fetch(self, after: Sequence) -> Page {
+  request = web.Request {
+    headers: [("accept", "application/json")],
+    decompress: true,
+    allow_close_delimited: true,
+  }
+
+  response = @api.request("/changes?after={after}", request)
+  response.parse_json<Page>() catch e { fail first_unreadable(response.body, after) else e }
+}
+
+// Describes the first change that can't be read on a page that was refused, or returns none if the
+// fault isn't in a change. It's lenient, so that a NaN or a repeated field is traced too.
+fn first_unreadable(body: [u8], after: Sequence) -> error.Error? {
+  options = json.Options { allow_duplicates: true }
+  page = json.parse_with(json.make_strict(body, :null), options) catch _ { return none }
+  var previous: Int = after
+  for change in try page.at("changes").as_list() {
+    sequence: Int? = change.at("sequence").decode<Int>() catch _ { none }
+    if json.find_read_error<Entry>(change.json()) is some(fault) {
+      field = system.unquoted_line(if fault.path.is_empty() { "it" } else { fault.path })
+      station = change.at("station").as_text()
+      name: LogLine = match sequence {
+        some(number) => "change {number}"
+        none => "the change after {previous}"
+      }
+
+      return unreadable(name, station, "{field} {fault.reason}")
+    }
+
+    previous = sequence else panic("a change that can be read has a number")
+  }
+
+  none
+}
+
+fn unreadable(change: LogLine, station: Str?, fault: LogLine) -> error.Error {
+  if station is some(id) and not id.is_empty() {
+    return error.other("{change} (station {id}): {fault}")
+  }
+
+  error.other("{change}: {fault}")
+}
 
 // Applies the page's changes, which have to follow `after`, and returns the number of the last.
 fn Page.apply(self, after: Sequence, edit ledger: Ledger) -> Sequence {
@@ -155,8 +199,8 @@ fn Entry.numbered_change(self) -> (Sequence, Change) {
   level: Meters? = if self is :reading(sent) { Meters.units(sent.level.thousandths) } else { none }
 
   when = calendar.local_time(time) else {
-    if time < Moment.epoch() { fail error.other("change {sequence} is before the year 0") }
-    fail error.other("change {sequence} is after the year 9999")
+    end: LogLine = if time < Moment.epoch() { "before the year 0" } else { "after the year 9999" }
+    fail unreadable("change {sequence}", station, "time is {end}")
   }
 
   (sequence, Change { station, when, source, level })

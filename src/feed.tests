@@ -3,6 +3,9 @@ import ./helpers { march, sample_rating }
 
 const slot = `"station": "obidos", "time": "2026-03-01T11:00:00Z", "source": "manual"`
 
+// How a message refers to the first change.
+const named = "change 1 (station obidos)"
+
 fn reading(sequence: Int) -> Text {
   "\{\"type\": \"reading\", \"sequence\": {sequence}, {slot}, \"level\": 5.25}"
 }
@@ -53,6 +56,16 @@ test "readings and withdrawals come in order, across pages and gaps in the numbe
   expect restored == ledger_after([added]) and restored != followed
 }
 
+test "a page is asked for just as any other JSON is" {
+  var http = web.FakeHttp { replies: List.filled(2, web.reply(200, page(0, []))) }
+  with Http = edit http {
+    levels = at("https://levels.example")
+    expect levels.fetch(0) == levels.api.get_json<Page>("/changes?after=0")
+  }
+
+  expect http.sent[0] == http.sent[1]
+}
+
 test "a feed that keeps growing is read only as far as it first reached" {
   (position, _) = follow_pages(Position {}, [page(2, [reading(1)]), page(9, [reading(2)])])
   expect position.sequence == 2
@@ -75,17 +88,32 @@ test "a feed that repeats itself, runs backward or stops short is refused" {
 
 test "a change that can't be read is never skipped or guessed at" {
   good = page(1, [reading(1)])
-  expect refusal([good.replace("5.25", "null")]).contains("changes[0].level")
-  expect refusal([good.replace("manual", "radar")]).contains("changes[0].source")
-  expect refusal([good.replace("obidos", "")]).contains("changes[0].station")
-  expect refusal([good.replace("reading", "note")]).contains("changes[0]")
-  expect refusal([good.replace("00Z", "00")]).contains("changes[0].time")
+  expect refusal([good.replace("5.25", "null")]).contains("{named}: level ")
+  expect refusal([good.replace("manual", "radar")]).contains("{named}: source ")
+  expect refusal([good.replace("obidos", "")]).contains("change 1: station ")
+  expect refusal([good.replace("reading", "note")]).contains("{named}: type ")
+  expect refusal([good.replace("00Z", "00")]).contains("{named}: time ")
   expect refusal([good.replace("2026-03-01T11", "0000-01-01T00")]).contains("before the year 0")
+}
+
+test "an unreadable withdrawal is reported in the same way" {
+  entries = [reading(1), withdrawal(7).replace("manual", "radar")]
+  expect refusal([page(7, entries)]).starts_with("change 7 (station obidos): source ")
+}
+
+test "a change with no number is placed after the last one that has one" {
+  expect refusal([page(9, [reading(4), "null", reading(9)])]) == "the change after 4: it is null"
+}
+
+test "a fault that isn't in a change isn't blamed on one" {
+  good = page(1, [reading(1)])
+  expect refusal([good.replace("latest", "last")]).starts_with("latest: ")
+  expect refusal([each(good[..good.size - 1], "<html>", "[]", "")]).contains("the response isn't")
 }
 
 test "a time after the year 9999 is refused as that" {
   late = page(1, [reading(1)]).replace("2026-03-01T11:00:00Z", "9999-12-31T23:00:00-12:00")
-  expect refusal([late]) == "change 1 is after the year 9999"
+  expect refusal([late]) == "{named}: time is after the year 9999"
 }
 
 test "at either end of the calendar and any offset, a time is accepted or refused for its reason" {
@@ -93,9 +121,9 @@ test "at either end of the calendar and any offset, a time is accepted or refuse
   offset = "{if hours < 0 { "-" } else { "+" }}{hours.abs().zero_pad(2)}:00"
   good = page(1, [reading(1)])
   expect refusal([good.replace("2026-03-01T11:00:00Z", "0000-01-01T00:00:00{offset}")])
-    == if hours <= -4 { "accepted" } else { "change 1 is before the year 0" }
+    == if hours <= -4 { "accepted" } else { "{named}: time is before the year 0" }
   expect refusal([good.replace("2026-03-01T11:00:00Z", "9999-12-31T23:59:59{offset}")])
-    == if hours >= -4 { "accepted" } else { "change 1 is after the year 9999" }
+    == if hours >= -4 { "accepted" } else { "{named}: time is after the year 9999" }
 }
 
 type Field = sequence | type | station | time | source | level
@@ -192,5 +220,5 @@ test "a level that's only too fine is never taken for a wild one" {
 
 test "a level that isn't a number is never taken for a wild one" {
   level = each("true", "[1e40]", `"high"`)
-  expect refusal([page(1, [reading(1).replace("5.25", level)])]).contains("changes[0].level")
+  expect refusal([page(1, [reading(1).replace("5.25", level)])]).contains("{named}: level ")
 }
