@@ -35,8 +35,9 @@ SPEC.md is a brief, so these were decided without the team. Each one changes wha
 5. Only the days that a correction affects are recomputed.
 6. Every published day that changes or disappears is on the list of revised days, and a day that
    stayed the same isn't.
-7. A run that fails or is killed never leaves half a file, or loses a revision. It may leave
-   revised.csv ahead of flows.csv until the next run, but never behind.
+7. Half an update is never published: flows.csv always holds one whole update, and a run that fails
+   on either server changes no file. A run that's cut short never leaves half a file, or loses a
+   revision. It may leave revised.csv ahead of flows.csv until the next run, but never behind.
 8. A number with extra decimal places gives just what its rounded value would give.
 9. An update never blanks a published flow because its station is missing from the list.
 

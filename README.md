@@ -112,9 +112,10 @@ Proved, for every input. The proofs don't rule out a panic or running out of mem
   changed or disappeared and each late day, once and with its true old and new values, and no other.
   A day is late if its station has published that date or a later one that isn't in the future. The
   old values are those in state.bin, which is ahead of flows.csv if the last run was cut short.
-- **Publishing.** Nothing is saved unless both servers were read. The state is saved first, then the
-  revised days and then the flows, all from that one state, and a failed save stops the rest. A run
-  that succeeds has saved all three. A flagged day's flow cell is blank.
+- **Publishing.** Nothing is saved unless both servers were read, and a run that fails on either
+  changes no file. The state is saved first, then the revised days and then all of the flows in one
+  save, all from that one state, and a failed save stops the rest. A run that succeeds has saved all
+  three. A flagged day's flow cell is blank.
 
 Only tested, by examples, a plain model and simulated failures:
 - that the right addresses are requested, that their JSON is read correctly, and that a good answer
@@ -124,7 +125,8 @@ Only tested, by examples, a plain model and simulated failures:
 - that a day begins at midnight in Amazon Time, and that today's date comes from the clock, both
   for a revision and for what counts as the future;
 - the files' names, the rest of writing the CSV, the summary line, and what a message says;
-- that a crash, a power cut or a second run at the same time loses nothing.
+- that a crash, a power cut or a second run at the same time loses nothing, and leaves flows.csv
+  with one whole update.
 
 Checked on every run: the order of the feed, its name and whether it was rewound, the rules for
 zeros and tables above, the state's checksum, and that revised.csv keeps every line that it had.

@@ -28,6 +28,8 @@ const checksum_size = 4
 
 // Waits for any other run to finish with the folder.
 pub fn lock(folder: Path) -> io.Lock {
+  claim never uses files except [io.make_folders, io.lock]
+
   io.make_folders(folder)
   io.lock("{folder}/")
 }
@@ -40,6 +42,8 @@ pub fn load(folder: Path) -> State {
         and io.exists returned false
         and identical(result, State.new()))
   }
+
+  claim never uses files except [io.read, io.exists]
 
   path: Path = "{folder}/state.bin"
   saved = io.read(path) catch io.Error { reason: :missing, .. } {

@@ -123,6 +123,9 @@ fn run(command: Command) {
       and History.record returned _
   }
 
+  // A run that fails on either server changes no file.
+  claim if fails Failure.server(_) { folder.publish never called }
+
   // A run that succeeds has published, even with nothing new, so it finishes one that was cut
   // short.
   claim if succeeds { folder.publish returned _ }

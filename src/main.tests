@@ -554,16 +554,32 @@ test "a damaged state is reported, and isn't overwritten" (position: u16, is_cut
   })
 }
 
-test "a server that fails leaves the published flows alone" {
+test "a server that fails changes no file" {
   with_servers(() => {
     send_three_days()
     expect run_command("rebuild out").exit_code == 0
-    published = read_file("out/flows.csv")
+    saved = saved_files()
 
     read_by_hand("03-01T07:00", 9)
     set_peer(each("levels", "ratings"), each(:status(404), :status(503), :drop))
     expect run_command(each("update out", "rebuild out")).exit_code == 1
-    expect read_file("out/flows.csv") == published
+    expect saved_files() == saved
+  })
+}
+
+test "a server that fails after some good answers changes no file" {
+  with_servers(() => {
+    publish_and_correct()
+    saved = saved_files()
+    if each(true, false) {
+      read_at_noon("obidos", 2, "null")
+    } else {
+      read_at_noon("tefe", 2, "5")
+      Peers.set_rating("tefe", "<html>")
+    }
+
+    expect run_command(each("update out", "rebuild out")).exit_code == 1
+    expect saved_files() == saved
   })
 }
 
@@ -654,9 +670,10 @@ test "whatever fails, the flows are all old or all new, and each revision is lis
   set_time_limit(120s)
   with_servers(() => {
     publish_and_correct()
-    published = read_file("out/flows.csv")
+    (published, saved) = (read_file("out/flows.csv"), saved_files())
     command = each("update out", "rebuild out")
     run = simulate(() => run_command(command))
+    expect run.exit_code != 1 or saved_files() == saved
     if run.exit_code == 0 or read_file("out/flows.csv") != published {
       expect lines_of("out/flows.csv") == corrected_flows
       expect lines_of("out/revised.csv") == corrections
