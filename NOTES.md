@@ -1,31 +1,7 @@
 # Notes
 
 ## Open questions
-SPEC.md is a brief, so these were decided without the team. Each one changes what users get.
-
-- **What do the two servers really send?** No API is given, so the program defines one. It takes a
-  reading to be named by its station, time and source, and gauge zeros to come with the tables.
-- **When does a day begin?** At midnight Amazon Time (UTC-4), for every station. Stations in Acre or
-  Pará keep other clocks.
-- **Should a day with one reading beyond its table still get a flow?** It gets none. A mean of the
-  other readings would understate a flood, so one bad spike blanks the day until it's withdrawn.
-- **What makes a day good, fair or poor?** Its longest gap without a reading: up to 3 hours, up to
-  12 hours, or more. So hand readings at 07:00 and 17:00 make a fair day.
-- **Should one unreadable change or table stop every station?** It does, until its server mends it.
-  A skipped change could be a withdrawal, and a skipped table would leave stale flows in place.
-  Withdrawing the change doesn't help, so the feed's history has to be edited.
-- **Can the feed number a change 0, or send one after a higher number?** It's taken not to. Numbers
-  may have gaps, so a change that's left out can't be noticed, and is never asked for again. The
-  same goes for a feed that's restored from a backup under its old name, once it has grown past
-  where it was. Updates then differ from a rebuild with no warning. A scheduled `rebuild` would mend
-  both, though not a change that's numbered 0.
-- **Should a field that the program doesn't know be refused?** It's ignored, so that servers can add
-  some. But a last table with `to` in place of `until` stays in force forever.
-- **Can a station's name be spelled in two ways?** It's taken not to be. Names are compared byte by
-  byte, so a withdrawal does nothing if its "Ó" is an O and an accent, and the reading's isn't.
-- **How should users learn that the folder was restored, or begun again?** They aren't told.
-  Revision numbers since the backup are used again, and a day that was first published since then
-  can change without being listed. Users have to load flows.csv afresh.
+None.
 
 ## Rules that must always hold
 1. Each reading uses the gauge zero and the table that were in force when it was taken.
@@ -60,6 +36,7 @@ SPEC.md is a brief, so these were decided without the team. Each one changes wha
 - Only the first unreadable change is reported. If its number can't be read, the message gives that
   of the change before it. A page that isn't JSON in UTF-8 is reported as a whole, though a NaN is
   traced to its change.
+- One rating that can't be used stops every station, until its server mends it.
 - A rating is refused if it has an elevation beyond 10,000 m either way, or a flow that's negative or
   over 10,000,000 m³/s. A level can be any size, and a wild one is flagged.
 - A length or a flow may be sent in quotes if it has no exponent, and is rounded in the same way.

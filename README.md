@@ -83,6 +83,25 @@ Each is in force from `from` until just before `until`, and periods can't overla
 is its level plus the zero's elevation, and its flow is interpolated in a straight line between two
 points. A table needs two points or more, with heights that rise and flows that never fall.
 
+## Limits
+- **The feed has to keep its promises.** It numbers its changes from 1, sends them in rising order,
+  and takes a new name if it's restored. If it doesn't, these go unnoticed:
+  - A change that's left out of a page, or that turns up after a higher number has been read, is
+    never asked for again.
+  - If the feed is restored under its old name, and is back at the number that the last run reached
+    before the next one begins, updates keep the lost changes and miss their replacements.
+  - A change that's numbered 0 is never asked for. It's refused if it's sent anyway.
+
+  In the first two cases, updates differ from a rebuild with no warning, until you run `rebuild`.
+- **Unknown fields are ignored,** and so is a misspelt `until`. A last zero or table with `to` in its
+  place stays in force forever.
+- **A station's name needs one spelling,** on both servers, since names are compared byte by byte.
+  "Ó" as one character and as an O with an accent make two stations, and a withdrawal under one
+  does nothing to a reading under the other.
+- **After the folder is restored or begun again, users must load flows.csv afresh,** and nothing
+  tells them so. Revision numbers since the backup may be used again, and a day that was first
+  published since then can change without being listed.
+
 ## What's proved, and what's tested
 Proved, for every input. The proofs don't rule out a panic or running out of memory.
 - **Converting.** A reading is converted with the zero and table in force when it was taken, to the
@@ -104,7 +123,7 @@ Proved, for every input. The proofs don't rule out a panic or running out of mem
   read back as the state that was saved.
 - **The list of stations.** An update only succeeds if each station that had a flow in state.bin,
   and still has a reading, is on the list. So it never blanks a flow because its station is missing.
-  Only such a station makes a run refuse the list.
+  A list that can be read is only refused for such a station.
 - **Recomputing.** An update carries on from the saved rows. A day is only worked out again if a
   change altered its readings, or one of them has another zero or table. That happens once in a run,
   and the count of recomputed days is the number that were really worked out.
