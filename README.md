@@ -93,8 +93,8 @@ points. A table needs two points or more, with heights that rise and flows that 
   - A change that's numbered 0 is never asked for. It's refused if it's sent anyway.
 
   In the first two cases, updates differ from a rebuild with no warning, until you run `rebuild`.
-- **Unknown fields are ignored,** and so is a misspelt `until`. A last zero or table with `to` in its
-  place stays in force forever.
+- **Unknown fields are ignored,** and so is a misspelt `until`. A last zero or table with `to` in
+  its place stays in force forever.
 - **A station's name needs one spelling,** on both servers, since names are compared byte by byte.
   "Ó" as one character and as an O with an accent make two stations, and a withdrawal under one
   does nothing to a reading under the other.
