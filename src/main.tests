@@ -493,6 +493,67 @@ test "a listed station that has no zeros is flagged" {
   })
 }
 
+// ## Sensors
+
+const sensor_json =
+  `{"from": "2020-01-01T00:00:00-04:00", "lowest": -1, "highest": 15, "tolerance": 0.1}`
+
+fn with_sensors(sensors: Str, rating_json: Str = straight_rating_json) -> Text {
+  rating_json.replace(`"tables"`, "\"sensors\": {sensors}, \"tables\"")
+}
+
+fn list_sensor(sensor: Str = sensor_json) { Peers.set_rating("obidos", with_sensors("[{sensor}]")) }
+
+test "a rating's sensors may be empty or null" {
+  with_servers(() => {
+    read_at_noon("obidos", 1, "5")
+    Peers.set_rating("obidos", with_sensors(each("[]", "null")))
+    expect run_command("update out").exit_code == 0
+    expect lines_of("out/flows.csv") == ["obidos,2026-03-01,500.000,fair,automatic"]
+  })
+}
+
+test "the rules for a sensor apply to its rounded numbers" {
+  with_servers(() => {
+    read_at_noon("obidos", 1, "5")
+    (original, within, beyond) = each(
+      (`"lowest": -1`, `"lowest": -10000.0004`, `"lowest": -10000.0005`),
+      (`"lowest": -1`, `"lowest": 15.0004`, `"lowest": 15.0005`),
+      (`"highest": 15`, `"highest": 10000.0004`, `"highest": 10000.0005`),
+      (`"tolerance": 0.1`, `"tolerance": -0.0004`, `"tolerance": -0.0005`),
+      (`"tolerance": 0.1`, `"tolerance": 10000.0004`, `"tolerance": 10000.0005`),
+    )
+    list_sensor(sensor_json.replace(original, within))
+    expect run_command("update out").exit_code == 0
+    list_sensor(sensor_json.replace(original, beyond))
+    run = run_command("update out")
+    expect run.exit_code == 1 and run.stderr.contains("station obidos")
+  })
+}
+
+test "a sensor that's incomplete, impossible or overlaps another stops an update" {
+  with_servers(() => {
+    read_at_noon("obidos", 1, "5")
+    list_sensor()
+    expect run_command("update out").exit_code == 0
+    saved = saved_files()
+
+    (original, replacement, fault) = each(
+      ("0.1", "-0.1", "tolerance"),
+      (`, "tolerance": 0.1`, "", "tolerance"),
+      (`"lowest": -1, `, "", "lowest"),
+      (`"highest": 15, `, "", "highest"),
+      (`"lowest": -1`, `"lowest": 16`, "lowest can't exceed highest"),
+      (`"lowest"`, `"until": "2020-01-01T00:00:00-04:00", "lowest"`, "must begin before it ends"),
+      ("}", "}, {sensor_json.replace("2020", "2025")}", "two sensors overlap"),
+    )
+    list_sensor(sensor_json.replace(original, replacement))
+    run = run_command("update out")
+    expect run.exit_code == 1 and saved_files() == saved
+    expect run.stderr.contains("obidos") and run.stderr.contains(fault)
+  })
+}
+
 // ## Failures
 
 test "losing the state doesn't erase the list of revised days" {

@@ -1,4 +1,4 @@
-// A station's gauge zeros and rating tables, and how they turn one level into a flow.
+// A station's gauge zeros, rating tables and sensors, and how they turn one level into a flow.
 import json { Json }
 
 pub type Meters = Decimal(3)
@@ -23,6 +23,19 @@ pub type Points = List<Point>
 pub data Table { from: Moment, until: Moment? = none, points: Points }
   where is_before(from, until), "must begin before it ends"
 
+pub type Tolerance = Meters where 0 <= it <= 10_000
+
+// What takes the automatic readings. Its range is one of levels on the gauge, and not of heights.
+pub data Sensor {
+  from: Moment,
+  until: Moment? = none,
+  lowest: Elevation,
+  highest: Elevation,
+  tolerance: Tolerance,
+}
+  where is_before(from, until), "must begin before it ends",
+    lowest <= highest, "lowest can't exceed highest"
+
 // These lists may be in any order, and may leave gaps.
 pub type Zeros = List<Zero>
   where every i in 0..it.size {
@@ -38,7 +51,14 @@ pub type Tables = List<Table>
     }
   }, "two tables overlap in time"
 
-pub data Rating { zeros: Zeros, tables: Tables }
+pub type Sensors = List<Sensor>
+  where every i in 0..it.size {
+    every j in 0..i {
+      not overlap(it[i].from, it[i].until, it[j].from, it[j].until)
+    }
+  }, "two sensors overlap in time"
+
+pub data Rating { zeros: Zeros, tables: Tables, sensors: Sensors = [] }
 pub Rating is Json
 
 // Why a reading has no flow.

@@ -1,4 +1,4 @@
-// The second server: each station's gauge zeros and rating tables.
+// The second server: each station's gauge zeros, rating tables and sensors.
 import error
 import json { Json }
 import tasks
@@ -13,10 +13,23 @@ pub type RatingServer { api: web.Client }
 data Index is Json { stations: List<Text> }
 
 // A Rating as it's sent. Reading one only rounds its numbers, and leaves the checks to Rating.
-data SentRating is Json { zeros: List<SentZero>, tables: List<SentTable> }
+data SentRating is Json {
+  zeros: List<SentZero>,
+  tables: List<SentTable>,
+  sensors: List<SentSensor> = [],
+}
+
 data SentZero { from: json.RawJson, until: json.RawJson?, elevation: Rounded }
 data SentTable { from: json.RawJson, until: json.RawJson?, points: List<SentPoint> }
 data SentPoint { height: Rounded, flow: Rounded }
+
+data SentSensor {
+  from: json.RawJson,
+  until: json.RawJson?,
+  lowest: Rounded,
+  highest: Rounded,
+  tolerance: Rounded,
+}
 
 pub fn at(url: Url) -> RatingServer {
   RatingServer { api: web.Client { site: web.site(url), timeout: 60s, retry: web.Retry {} } }
