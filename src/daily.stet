@@ -3,12 +3,13 @@ import time { Date }
 import ./calendar { SinceMidnight }
 import ./rating { Conversion, CubicMetersPerSecond, Flag, Flow, Rating, is_beyond_table }
 import ./readings { Reading, Source, is_in_order }
+import ./screening
 
-// How well a day's readings cover it.
-pub type Coverage = good | fair | poor
+// How well a day's readings cover it, and whether some were set aside.
+pub type Coverage = good | fair | poor | screened_good | screened_fair | screened_poor
 
-// A flagged day has nowhere to put a flow.
-pub type Outcome = flow(Flow, Coverage) | flagged(Flag)
+// A flagged day has nowhere to put a flow, and nor has one whose readings were all set aside.
+pub type Outcome = flow(Flow, Coverage) | flagged(Flag) | sensor_fault
 
 pub type Sources = automatic | manual | mixed
 
@@ -21,6 +22,24 @@ data Sample { time: SinceMidnight, flow: Flow }
 
 // Returns none for a day with no readings. They have to be in the order that `Readings` keeps.
 pub fn row(date: Date, readings: [Reading], rating: Rating) -> Row? {
+  claim (result is none) == readings.is_empty()
+
+  kept = screening.kept(date, readings, rating)
+  plain = plain_row(date, kept, rating)
+  if kept.size == readings.size { return plain }
+  found = plain else return Row { outcome: :sensor_fault, sources: :automatic }
+  :flow(flow, label) = found.outcome else return found
+  Row { ..found, outcome: :flow(flow, screened(label)) }
+}
+
+table screened(label: Coverage) -> Coverage {
+  :good or :screened_good => :screened_good
+  :fair or :screened_fair => :screened_fair
+  :poor or :screened_poor => :screened_poor
+}
+
+// The row that these readings give if they all count.
+fn plain_row(date: Date, readings: [Reading], rating: Rating) -> Row? {
   claim (result is none) == readings.is_empty()
 
   // Nobody is given a flow for a day on which the river was beyond its table.
@@ -278,6 +297,7 @@ spec fn is_label(label: Coverage, samples: [Sample]) -> Bool {
     :good => has_no_gap_over(3h, samples)
     :fair => has_no_gap_over(12h, samples) and not has_no_gap_over(3h, samples)
     :poor => not has_no_gap_over(12h, samples)
+    :screened_good | :screened_fair | :screened_poor => false
   }
 }
 

@@ -554,6 +554,77 @@ test "a sensor that's incomplete, impossible or overlaps another stops an update
   })
 }
 
+fn read_by_sensor(local_time: Str, level: rating.Meters?, id: Str = "obidos") {
+  Peers.send(id, at(local_time), "automatic", level)
+}
+
+// The last three cells of each row of a station whose name has no comma.
+fn published_rows() -> List<Text> {
+  lines_of("out/flows.csv").map(line => line.split(',').list()[2..].join(","))
+}
+
+fn summary(days: Int, recomputed: Int, revised: Int) -> CommandResult {
+  CommandResult { stdout: "days: {days}, recomputed: {recomputed}, revised: {revised}\n" }
+}
+
+test "an automatic reading that's out of range is set aside, and a hand reading never is" {
+  with_servers(() => {
+    list_sensor()
+    for hour in 0..24 by 3 { read_by_sensor("03-01T{hour.zero_pad(2)}:00", 5) }
+    read_by_sensor("03-01T13:00", -9999)
+    read_by_sensor("03-02T12:00", 15.001)
+    read_by_sensor("03-03T12:00", 15)
+    read_by_hand("03-04T12:00", -9999)
+    expect run_command("update out") == summary(4, 4, 0)
+    expect published_rows() == [
+      "500.000,screened_good,automatic",
+      ",sensor_fault,automatic",
+      ",above_table,automatic",
+      ",below_table,manual",
+    ]
+  })
+}
+
+test "a reading that's set aside leaves a gap, and only a new range brings it back" {
+  with_servers(() => {
+    list_sensor()
+    read_by_sensor("03-01T06:00", 5)
+    read_by_sensor("03-01T18:00", -1.001)
+    read_by_sensor("03-02T12:00", 5)
+    expect run_command("update out") == summary(2, 2, 0)
+    expect published_rows() == ["500.000,screened_poor,automatic", "500.000,fair,automatic"]
+
+    list_sensor(sensor_json.replace(`"lowest": -1`, `"lowest": -1.0004`))
+    expect run_command("update out") == summary(2, 0, 0)
+    list_sensor(sensor_json.replace(`"lowest": -1`, `"lowest": -1.0005`))
+    expect run_command("update out") == summary(2, 1, 1)
+    expect published_rows() == [",below_table,automatic", "500.000,fair,automatic"]
+  })
+}
+
+test "a flagged day isn't revised by setting aside a reading that didn't flag it" {
+  with_servers(() => {
+    list_sensor()
+    read_by_sensor("03-01T12:00", 12)
+    expect run_command("update out") == summary(1, 1, 0)
+    read_by_sensor("03-01T13:00", -9999)
+    expect run_command("update out") == summary(1, 1, 0)
+    expect published_rows() == [",above_table,automatic"]
+  })
+}
+
+test "a station whose only flow is screened has to be listed" {
+  with_servers(() => {
+    list_sensor()
+    read_by_sensor("03-01T12:00", 5)
+    read_by_sensor("03-01T13:00", -9999)
+    expect run_command("update out").exit_code == 0
+    Peers.drop_rating("obidos")
+    expect run_command("update out").exit_code == 1
+    expect published_rows() == ["500.000,screened_fair,automatic"]
+  })
+}
+
 // ## Failures
 
 test "losing the state doesn't erase the list of revised days" {
@@ -833,8 +904,7 @@ fn World.run_and_compare(edit self, command: Str, recomputed: Int) {
   if not lines.is_empty() { @revision_count += 1 }
   for line in lines { @revised.push("{@revision_count},2027-03-01,{line}") }
 
-  summary = "days: {rows.size}, recomputed: {recomputed}, revised: {lines.size}\n"
-  expect run_command(command) == CommandResult { stdout: summary }
+  expect run_command(command) == summary(rows.size, recomputed, lines.size)
   expect lines_of("out/flows.csv") == rows.map((day, row) => "{day},{row}")
   expect lines_of("out/revised.csv") == @revised
 

@@ -96,6 +96,10 @@ fn Rating.points_at(self, time: Moment) -> read Points? {
   @tables.first_where(table => table.from <= time and is_before(time, table.until))?.points
 }
 
+pub fn Rating.sensor_at(self, time: Moment) -> Sensor? {
+  @sensors.first_where(sensor => sensor.from <= time and is_before(time, sensor.until))
+}
+
 // Whether both ratings have the same zero and the same table in force at this time.
 pub fn Rating.agrees_with(self, other: Rating, time: Moment) -> Bool {
   claim result == have_same_in_force(self, other, time)

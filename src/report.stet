@@ -40,12 +40,13 @@ fn cells_or_blanks(row: Row?) -> List<Text> {
 }
 
 fn cells(row: Row) -> List<Text> {
-  // The flow's cell is blank for a flagged day, and otherwise has the row's own flow.
-  claim result.size == 3 and if row.outcome is :flagged(_) { result[0].is_empty() }
+  // The flow's cell is blank for a day with no flow, and otherwise has the row's own flow.
+  claim result.size == 3 and if row.outcome is not :flow(_, _) { result[0].is_empty() }
   claim if row.outcome is :flow(flow, _) { result[0] == "{flow}" }
 
   match row.outcome {
     :flow(flow, coverage) => ["{flow}", coverage.name, row.sources.name]
     :flagged(flag) => ["", flag.name, row.sources.name]
+    :sensor_fault => ["", "sensor_fault", row.sources.name]
   }
 }

@@ -5,6 +5,7 @@ import ./calendar { LocalTime }
 import ./daily { Row }
 import ./rating { Meters, Rating, have_same_in_force }
 import ./readings { Reading, Readings, Source, is_in_order, is_revision }
+import ./screening
 
 // `row` is none while the day is waiting to be recomputed.
 pub data Day { readings: Readings, row: Row? }
@@ -123,7 +124,11 @@ fn is_affected(date: Date, list: [Reading], before: Rating, after: Rating) -> Bo
     daily.row(date, list, before) == daily.row(date, list, after)
   }
 
-  list.any(reading => not before.agrees_with(after, calendar.moment(date, reading.time)))
+  list.any(reading => {
+    taken = screening.observation(date, reading)
+    not before.agrees_with(after, taken.time)
+      or screening.is_set_aside(taken, before) != screening.is_set_aside(taken, after)
+  })
 }
 
 // Recomputes the stale days, drops those with no readings left, and returns how many it recomputed.
