@@ -3,7 +3,7 @@ import time { Date }
 import ./calendar { SinceMidnight }
 import ./rating { Conversion, CubicMetersPerSecond, Flag, Flow, Rating, is_beyond_table }
 import ./readings { Reading, Source, is_in_order }
-import ./screening
+import ./screening { Check }
 
 // How well a day's readings cover it, and whether some were set aside.
 pub type Coverage = good | fair | poor | screened_good | screened_fair | screened_poor
@@ -21,10 +21,10 @@ pub data Converted { time: SinceMidnight, source: Source, conversion: Conversion
 data Sample { time: SinceMidnight, flow: Flow }
 
 // Returns none for a day with no readings. They have to be in the order that `Readings` keeps.
-pub fn row(date: Date, readings: [Reading], rating: Rating) -> Row? {
+pub fn row(date: Date, readings: [Reading], rating: Rating, checks: [Check]) -> Row? {
   claim (result is none) == readings.is_empty()
 
-  kept = screening.kept(date, readings, rating)
+  kept = screening.kept(date, readings, rating, checks)
   plain = plain_row(date, kept, rating)
   if kept.size == readings.size { return plain }
   found = plain else return Row { outcome: :sensor_fault, sources: :automatic }

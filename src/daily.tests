@@ -10,7 +10,7 @@ fn manual(since_midnight: SinceMidnight, level: Meters) -> Reading {
 }
 
 fn outcome_on(day: Int, list: [Reading]) -> Outcome? {
-  row(march(day), list, sample_rating())?.outcome
+  row(march(day), list, sample_rating(), [])?.outcome
 }
 
 test "a day with no readings has no row" { expect outcome_on(1, []) is none }
@@ -39,7 +39,7 @@ test "on the day that a gauge is moved, each reading uses its own zero" {
 }
 
 test "a hand reading replaces an automatic one at the same moment, but not its flag" {
-  expect row(march(1), [automatic(12h, 9), manual(12h, 5)], sample_rating())
+  expect row(march(1), [automatic(12h, 9), manual(12h, 5)], sample_rating(), [])
     == Row { outcome: :flow(500, :fair), sources: :mixed }
   expect outcome_on(1, [automatic(12h, 99), manual(12h, 5)]) == :flagged(:above_table)
 }
@@ -73,8 +73,8 @@ test "the longest gap decides the label" {
 }
 
 test "a row says where its readings came from" {
-  expect row(march(1), [automatic(7h, 5)], sample_rating())?.sources == :automatic
-  expect row(march(1), [manual(7h, 5)], sample_rating())?.sources == :manual
+  expect row(march(1), [automatic(7h, 5)], sample_rating(), [])?.sources == :automatic
+  expect row(march(1), [manual(7h, 5)], sample_rating(), [])?.sources == :manual
 }
 
 test "a mean is never outside the flows that it's made from" (first: Sample, others: List<Sample>) {

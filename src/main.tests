@@ -625,6 +625,132 @@ test "a station whose only flow is screened has to be listed" {
   })
 }
 
+// ## Checks against the observer
+
+test "a hand reading is compared with the nearest automatic one that's in range" {
+  with_servers(() => {
+    list_sensor()
+    read_by_hand("03-01T12:00", 5)
+    (sensed, row): (List<(Str, rating.Meters)>, Str) = each(
+      ([("12:00", 5.1)], "500.000,fair,mixed"),
+      ([("12:00", 5.101)], "500.000,screened_fair,manual"),
+      ([("12:30", 7)], "500.000,screened_fair,manual"),
+      ([("12:31", 7)], "597.847,fair,mixed"),
+      ([("11:45", 5), ("12:15", 7)], "598.958,fair,mixed"),
+      ([("12:00", -9999), ("12:15", 12)], "500.000,screened_fair,manual"),
+    )
+    for (time, level) in sensed { read_by_sensor("03-01T{time}", level) }
+    expect run_command("update out") == summary(1, 1, 0)
+    expect published_rows() == [row]
+  })
+}
+
+const sound_day: Text = "500.000,fair,automatic"
+const checked_day: Text = "500.000,fair,mixed"
+const faulty_day: Text = ",sensor_fault,automatic"
+
+const sound_week: List<Text> = [
+  sound_day,
+  checked_day,
+  sound_day,
+  sound_day,
+  sound_day,
+  checked_day,
+  sound_day,
+]
+
+const week_with_failed_check: List<Text> = [
+  sound_day,
+  checked_day,
+  faulty_day,
+  "600.000,screened_fair,manual",
+  faulty_day,
+  checked_day,
+  sound_day,
+]
+
+fn send_sound_week() {
+  for day in 1..=7 { read_by_sensor("03-0{day}T12:00", 5) }
+  for day in [2, 6] { read_by_hand("03-0{day}T12:00", 5) }
+}
+
+// Publishes a week in which two checks pass, and then revises it with one that fails between them.
+fn publish_failed_check() {
+  list_sensor()
+  send_sound_week()
+  expect run_command("update out") == summary(7, 7, 0)
+  expect published_rows() == sound_week
+
+  read_by_hand("03-04T12:00", 6)
+  expect run_command("update out") == summary(7, 3, 3)
+  expect published_rows() == week_with_failed_check
+}
+
+test "a failed check reaches to the checks on either side, until it's corrected" {
+  with_servers(() => {
+    publish_failed_check()
+    read_by_hand("03-06T12:00", none)
+    expect run_command("update out") == summary(7, 2, 2)
+    expect published_rows() == week_with_failed_check[..5] + [faulty_day, faulty_day]
+
+    read_by_hand("03-04T12:00", 5)
+    expect run_command("update out") == summary(7, 5, 5)
+    expect published_rows()
+      == [sound_day, checked_day, sound_day, checked_day, sound_day, sound_day, sound_day]
+    expect run_command("rebuild out") == summary(7, 7, 0)
+  })
+}
+
+test "a failed check doesn't reach another sensor, or outlast its own" {
+  with_servers(() => {
+    publish_failed_check()
+    first = sensor_json.replace(`"lowest"`, `"until": "2026-03-05T00:00:00-04:00", "lowest"`)
+    list_sensor("{first}, {sensor_json.replace("2020-01-01", "2026-03-05")}")
+    expect run_command("update out") == summary(7, 1, 1)
+    expect published_rows() == week_with_failed_check[..4] + sound_week[4..]
+
+    Peers.set_rating("obidos", straight_rating_json)
+    expect run_command("update out") == summary(7, 2, 2)
+    expect published_rows() == sound_week[..3] + ["600.000,fair,mixed"] + sound_week[4..]
+  })
+}
+
+// The gauge moves to a zero of this elevation as March 2 begins.
+fn list_moved_gauge(elevation: Str) {
+  midnight = `"2026-03-02T00:00:00-04:00"`
+  moved = straight_rating_json.replace(
+    `"elevation": 10`,
+    "\"until\": {midnight}, \"elevation\": 10}, \{\"from\": {midnight}, \"elevation\": {elevation}",
+  )
+  Peers.set_rating("obidos", with_sensors("[{sensor_json}]", moved))
+}
+
+test "a check compares heights, each by its own zero, even across midnight" {
+  with_servers(() => {
+    list_moved_gauge("8")
+    read_by_sensor("03-01T23:50", 5)
+    read_by_hand("03-02T00:10", 7)
+    expect run_command("update out") == summary(2, 2, 0)
+    expect published_rows() == ["500.000,poor,automatic", "500.000,poor,manual"]
+
+    list_moved_gauge("8.5")
+    expect run_command("update out") == summary(2, 2, 2)
+    expect published_rows() == [faulty_day, "550.000,poor,manual"]
+  })
+}
+
+test "the wildest hand reading fails its check, and flags its day" {
+  with_servers(() => {
+    list_sensor()
+    read_by_sensor("03-01T12:00", 5)
+    read_by_sensor("03-02T12:00", 5)
+    (level, flag) = each((Int.max_value(), "above_table"), (Int.min_value(), "below_table"))
+    read_by_hand("03-01T12:00", rating.Meters.units(level))
+    expect run_command("update out") == summary(2, 2, 0)
+    expect published_rows() == [",{flag},manual", faulty_day]
+  })
+}
+
 // ## Failures
 
 test "losing the state doesn't erase the list of revised days" {

@@ -86,9 +86,13 @@ spec fn Rating.has_table_at(self, time: Moment) -> Bool {
   any table in @tables { is_in_force(table.from, table.until, time) }
 }
 
+pub fn Sensor.covers(self, time: Moment) -> Bool { @from <= time and is_before(time, @until) }
+
+pub fn Sensor.can_read(self, level: Meters) -> Bool { @lowest <= level <= @highest }
+
 pub fn Rating.empty() -> Rating { Rating { zeros: [], tables: [] } }
 
-fn Rating.zero_at(self, time: Moment) -> Elevation? {
+pub fn Rating.zero_at(self, time: Moment) -> Elevation? {
   @zeros.first_where(zero => zero.from <= time and is_before(time, zero.until))?.elevation
 }
 
@@ -97,7 +101,7 @@ fn Rating.points_at(self, time: Moment) -> read Points? {
 }
 
 pub fn Rating.sensor_at(self, time: Moment) -> Sensor? {
-  @sensors.first_where(sensor => sensor.from <= time and is_before(time, sensor.until))
+  @sensors.first_where(sensor => sensor.covers(time))
 }
 
 // Whether both ratings have the same zero and the same table in force at this time.

@@ -5,13 +5,18 @@ import ./calendar { LocalTime }
 import ./daily { Row }
 import ./rating { Meters, Rating, have_same_in_force }
 import ./readings { Reading, Readings, Source, is_in_order, is_revision }
-import ./screening
+import ./screening { Check, Observation }
 
 // `row` is none while the day is waiting to be recomputed.
 pub data Day { readings: Readings, row: Row? }
 
 // This isn't a plain claim on the type, since loading a station would then recompute every row.
-pub type Station { pub readonly rating: Rating, pub readonly days: Map<Date, Day> }
+pub type Station {
+  pub readonly rating: Rating,
+  pub readonly days: Map<Date, Day>,
+  // The checks that the rows go by. They're found again by `set_rating`.
+  pub readonly checks: List<Check> = [],
+}
   claim every method {
     if (old self).is_sound() { @is_sound() }
   }
@@ -22,7 +27,7 @@ pub Station is Bytes
 pub spec fn Station.is_sound(self) -> Bool {
   opaque
   every date, day in @days {
-    day.row is none or day.row == daily.row(date, day.readings.list, @rating)
+    day.row is none or day.row == daily.row(date, day.readings.list, @rating, @checks)
   }
 }
 
@@ -30,7 +35,7 @@ pub spec fn Station.is_sound(self) -> Bool {
 pub spec fn Station.is_settled_with(self, rating: Rating) -> Bool {
   opaque
   every date, day in @days {
-    day.row is not none and day.row == daily.row(date, day.readings.list, rating)
+    day.row is not none and day.row == daily.row(date, day.readings.list, rating, @checks)
   }
 }
 
@@ -98,6 +103,8 @@ pub fn Station.set_reading(edit self, when: LocalTime, source: Source, level: Me
   if day.readings.set(when.since_midnight, source, level) { day.row = none }
 }
 
+// Checks this rating's sensors against the readings as they now stand. The rating and the checks
+// change together, so that a day is only made stale by what they do between them.
 pub fn Station.set_rating(edit self, rating: Rating) {
   claim @rating == rating
   claim every date: Date { @readings_on(date) == (old self).readings_on(date) }
@@ -107,27 +114,44 @@ pub fn Station.set_rating(edit self, rating: Rating) {
     (old self).is_changed_by(rating, date) or @row_on(date) == (old self).row_on(date)
   }
 
-  if rating == @rating { return }
+  checks = if rating.sensors.is_empty() { [] } else { screening.checks(@record(), rating) }
+  if rating == @rating and checks == @checks { return }
   for date, edit day in @days {
-    if is_affected(date, day.readings.list, @rating, rating) { day.row = none }
+    if is_affected(date, day.readings.list, @rating, @checks, rating, checks) { day.row = none }
   }
 
   @rating = rating
+  @checks = checks
 }
 
-fn is_affected(date: Date, list: [Reading], before: Rating, after: Rating) -> Bool {
+// All of the readings, in order of time.
+fn Station.record(self) -> List<Observation> {
+  @days.keys().sorted().flat_map(date => {
+    @days[date].readings.list.map(reading => screening.observation(date, reading))
+  })
+}
+
+fn is_affected(
+  date: Date,
+  list: [Reading],
+  before: Rating,
+  checks_before: [Check],
+  after: Rating,
+  checks_after: [Check],
+) -> Bool {
   claim result == any reading in list {
     not have_same_in_force(before, after, calendar.moment(date, reading.time))
   }
 
   claim if not result {
-    daily.row(date, list, before) == daily.row(date, list, after)
+    daily.row(date, list, before, checks_before) == daily.row(date, list, after, checks_after)
   }
 
   list.any(reading => {
     taken = screening.observation(date, reading)
     not before.agrees_with(after, taken.time)
-      or screening.is_set_aside(taken, before) != screening.is_set_aside(taken, after)
+      or screening.is_set_aside(taken, before, checks_before)
+        != screening.is_set_aside(taken, after, checks_after)
   })
 }
 
@@ -135,7 +159,7 @@ fn is_affected(date: Date, list: [Reading], before: Rating, after: Rating) -> Bo
 pub fn Station.refresh(edit self) -> Size {
   claim if (old self).is_sound() {
     every date: Date {
-      @row_on(date) == daily.row(date, @readings_on(date), @rating)
+      @row_on(date) == daily.row(date, @readings_on(date), @rating, @checks)
     }
   }
 
@@ -144,16 +168,19 @@ pub fn Station.refresh(edit self) -> Size {
   claim @rating == old @rating
 
   // Only stale days are worked out, once each, and the count is the work that was really done.
-  claim before daily.row(date, _, _) { (old self).is_stale(date) and daily.row(date) never called }
+  claim before daily.row(date, _, _, _) {
+    (old self).is_stale(date) and daily.row(date) never called
+  }
+
   claim result == daily.row.calls.size
 
   @days.retain((_, day) => not day.readings.list.is_empty())
   var recomputed: Size = 0
   for date, edit day in @days {
-    invariant every daily.row(done, _, _) returned _ { not _rest.has(done) }
+    invariant every daily.row(done, _, _, _) returned _ { not _rest.has(done) }
 
     if day.row is none {
-      day.row = daily.row(date, day.readings.list, @rating)
+      day.row = daily.row(date, day.readings.list, @rating, @checks)
       recomputed += 1
     }
   }
