@@ -1,5 +1,6 @@
 // These tests run the real main against two fake servers, on a simulated machine. Each one begins
 // on 2027-03-01.
+import codec
 import csv
 import json
 import server/scenarios {
@@ -748,6 +749,64 @@ test "the wildest hand reading fails its check, and flags its day" {
     read_by_hand("03-01T12:00", rating.Meters.units(level))
     expect run_command("update out") == summary(2, 2, 0)
     expect published_rows() == [",{flag},manual", faulty_day]
+  })
+}
+
+// ## Folders from before there were sensors
+
+// The release before sensors saved this after both runs of `publish_failed_check`.
+const earlier_state_base64 = """
+  g67LRd3w8oK0xkneYkZvYmlkb3MZJ1ChAhsk4lyhBCsIp2bEgnvHGSRQggiBL+rCXasawCcJwGBYwMzmRm9iaWRvc4IIgS/q
+  wl2rGiChB8BgWMA/QhlZUYIQzSvTRG1haW4KgZpHYkZvYmlkb3OCGyTZ4m4ZIVCCdVk7n4IIgS/qwl2rGiChB8BgWMA/QoF6
+  VKEDFzJEfNjGwD9CGYgTHACw6w4KGSJQgnVZO5+CCIEv6sJdqxogoQfAYFjAzOaBelSiAxcyRHzYxsA/QhmIExwAsOsOCsBy
+  IBmIExwAsOsOChkjUIJ1WTufggiBL+rCXasaIKEHwGBYwD9CgXpUoQMXMkR82MbAP0IZiBMcALDrDgoZJFCCdVk7n4IIgS/q
+  wl2rGsAnCcBgWMDM5oF6VKIDFzJEfNjGwD9CGYgTHACw6w4KwHIgGXAXHACw6w4KGSVQgnVZO5+CCIEv6sJdqxogoQfAYFjA
+  P0KBelShAxcyRHzYxsA/QhmIExwAsOsOChkmUIJ1WTufggiBL+rCXasaIKEHwGBYwMzmgXpUogMXMkR82MbAP0IZiBMcALDr
+  DgrAciAZiBMcALDrDgoZJ1CCdVk7n4IIgS/qwl2rGiChB8BgWMA/QoF6VKEDFzJEfNjGwD9CGYgTHACw6w4KghgvTS+hA7gV
+  jC/6mx4A0EgcDJsFGRAn4KEDuBX6m1PbHgDQSBwMmwXgogL/bl2rGRAnABkgThpAQg8YCuJd
+  """
+
+const earlier_revised = """
+  revision,revised_on,station,date,old_flow_m3s,old_quality,old_source,flow_m3s,quality,source
+  1,2027-01-07,obidos,2026-03-04,500.000,fair,automatic,600.000,fair,mixed
+
+  """
+
+const earlier_flows = """
+  station,date,flow_m3s,quality,source
+  obidos,2026-03-01,500.000,fair,automatic
+  obidos,2026-03-02,500.000,fair,mixed
+  obidos,2026-03-03,500.000,fair,automatic
+  obidos,2026-03-04,600.000,fair,mixed
+  obidos,2026-03-05,500.000,fair,automatic
+  obidos,2026-03-06,500.000,fair,mixed
+  obidos,2026-03-07,500.000,fair,automatic
+
+  """
+
+test "an earlier release's folder carries on without a rebuild, and keeps its revised days" {
+  with_servers(() => {
+    state = codec.from_base64(earlier_state_base64.replace("\n", "")) else panic("it's base64")
+    write_file("out/state.bin", state)
+    write_file("out/revised.csv", earlier_revised)
+    write_file("out/flows.csv", earlier_flows)
+    Peers.set_rating("obidos", straight_rating_json)
+    send_sound_week()
+    read_by_hand("03-04T12:00", 6)
+
+    expect run_command("update out") == summary(7, 0, 0)
+    expect read_file("out/flows.csv") == earlier_flows
+    expect read_file("out/revised.csv") == earlier_revised
+
+    list_sensor()
+    expect run_command("update out") == summary(7, 3, 3)
+    expect published_rows() == week_with_failed_check
+    expect lines_of("out/revised.csv") == [
+      "1,2027-01-07,obidos,2026-03-04,500.000,fair,automatic,600.000,fair,mixed",
+      "2,2027-03-01,obidos,2026-03-03,500.000,fair,automatic,,sensor_fault,automatic",
+      "2,2027-03-01,obidos,2026-03-04,600.000,fair,mixed,600.000,screened_fair,manual",
+      "2,2027-03-01,obidos,2026-03-05,500.000,fair,automatic,,sensor_fault,automatic",
+    ]
   })
 }
 
