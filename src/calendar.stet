@@ -13,6 +13,12 @@ pub fn moment(date: Date, since_midnight: SinceMidnight) -> Moment {
 
 pub fn date_of(instant: Moment) -> Date { time.date(instant + utc_offset) }
 
+// RFC 3339 in Amazon Time. It's shifted first, since the calendar's last hours are beyond it in
+// UTC.
+pub fn format(instant: Moment) -> Text {
+  "{time.Timestamp.of(instant + utc_offset)}".replace("Z", "-04:00")
+}
+
 // Returns none if the day is outside the years 0 to 9999.
 pub fn local_time(instant: Moment) -> LocalTime? {
   // Filing a reading under its day doesn't change when it was taken.

@@ -55,7 +55,25 @@ pub fn load(folder: Path) -> State {
     return State.new()
   }
 
-  decode(saved) else fail error.other("{path} is damaged: restore the folder, or start a new one")
+  decode(saved) else fail damaged(path)
+}
+
+// Unlike `load`, this never starts afresh. It needs no lock, since the state is saved all at once.
+pub fn last_saved(folder: Path) -> State {
+  claim if succeeds {
+    any io.read(_, _) returned saved { decode(saved) is some(state) and identical(result, state) }
+  }
+
+  path: Path = "{folder}/state.bin"
+  saved = io.read(path) catch io.Error { reason: :missing, .. } {
+    fail error.other("{folder} has no saved run")
+  }
+
+  decode(saved) else fail damaged(path)
+}
+
+fn damaged(path: Path) -> error.Error {
+  error.other("{path} is damaged: restore the folder, or start a new one")
 }
 
 // The state goes first, so a run that's cut short after it is finished by the next one. The flows

@@ -6,6 +6,7 @@ import ./calendar { LocalTime }
 import ./daily { Row }
 import ./rating { Meters, Rating }
 import ./readings { Reading, Source, is_in_order, is_revision }
+import ./screening { Fault }
 import ./station { Station }
 
 // One entry of the feed. It adds or corrects a reading, or withdraws it if there's no level.
@@ -182,6 +183,10 @@ fn add_rows(edit rows: Rows, id: Text, from: Station) {
 
     if day.row is some(row) { rows[(id, date)] = row }
   }
+}
+
+pub fn Ledger.faults_of(self, id: Text) -> List<Fault> {
+  if @stations.get(id) is some(found) { found.faults() } else { [] }
 }
 
 pub spec fn have_same_readings(a: Ledger, b: Ledger) -> Bool {

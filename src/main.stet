@@ -1,5 +1,6 @@
 // riverflow update FOLDER
 // riverflow rebuild FOLDER
+// riverflow faults FOLDER
 //
 // Turns river gauge readings into daily flows. LEVELS_URL and RATINGS_URL say where the feed and
 // the rating tables are.
@@ -17,6 +18,7 @@ import ./history { History, is_recorded }
 import ./ledger { Ledger }
 import ./rating { Rating }
 import ./rating_server
+import ./report
 import ./station
 
 // Publishes daily river flows, from the levels at LEVELS_URL and the tables at RATINGS_URL.
@@ -25,16 +27,18 @@ data Options { command: Command }
 type Command =
   | update(folder: cli.File)   // read what's new, and recompute the days that it affects
   | rebuild(folder: cli.File)  // read the whole feed, and compute every day
+  | faults(folder: cli.File)   // print the sensors' faults, as of the last saved run
 
 Options is cli.Cli { command as "COMMAND" }
 
 // The ways that a run can fail. Each one holds the message for the user.
-type Failure = server(LogLine) | bad_setting(LogLine) | folder(LogLine)
+type Failure = server(LogLine) | bad_setting(LogLine) | folder(LogLine) | output(LogLine)
 
 table exit_code(failure: Failure) -> u8 {
   :server(_)      => 1
   :bad_setting(_) => 2
   :folder(_)      => 3
+  :output(_)      => 101  // As for any other output that's lost.
 }
 
 data Servers { levels: feed.Feed, ratings: rating_server.RatingServer }
@@ -114,7 +118,9 @@ fn short_list(missing: [Text]) -> Failure {
   :server("{problem}: mend the list, or run `rebuild`, which accepts it and blanks those flows")
 }
 
-fn run(command: Command) {
+type Mode = update | rebuild
+
+fn run(mode: Mode, path: Path) {
   // Nothing is published unless both servers were read in full and the revisions were recorded.
   claim before folder.publish(_, _) {
     feed.Feed.follow returned _
@@ -135,7 +141,7 @@ fn run(command: Command) {
 
   // The feed is followed from the saved position, and the one that it reaches is what's saved.
   claim before feed.Feed.follow(_, start, _) {
-    command is :rebuild(_) or (last folder.load returned saved and start == saved.position)
+    mode is :rebuild or (last folder.load returned saved and start == saved.position)
   }
 
   claim before folder.publish(_, state) {
@@ -145,7 +151,7 @@ fn run(command: Command) {
   // What's published depends only on what the servers hold, whether it's an update or a rebuild.
   claim before folder.publish(_, state) {
     last folder.load returned saved and every log: List<feed.Entry>, served: Map<Text, Rating> {
-      if were_served(log, served) and (command is :rebuild(_) or saved.follows(log)) {
+      if were_served(log, served) and (mode is :rebuild or saved.follows(log)) {
         is_up_to_date(state, log, served)
       }
     }
@@ -160,7 +166,7 @@ fn run(command: Command) {
 
   // An update never blanks a published flow because its station is missing from the list.
   claim before folder.publish(_, state) {
-    command is :rebuild(_)
+    mode is :rebuild
       or (last folder.load returned saved and every served: Map<Text, Rating> {
         if rating_server.was_served(served) {
           every id: Text, date: Date {
@@ -174,7 +180,7 @@ fn run(command: Command) {
 
   // An update carries on from the saved rows, and never starts again.
   claim before catch_up(_, state) {
-    command is :rebuild(_) or (last folder.load returned saved and identical(state, saved))
+    mode is :rebuild or (last folder.load returned saved and identical(state, saved))
   }
 
   claim never uses files except [folder.lock, folder.load, folder.publish]
@@ -189,15 +195,11 @@ fn run(command: Command) {
   claim never uses Ledger.apply except [feed.Feed.read_page]
 
   servers = configured_servers() catch e { fail Failure.bad_setting("{e}") }
-  path = match command {
-    :update(named) | :rebuild(named) => named.path()
-  }
-
   _lock = folder.lock(path) catch e { fail Failure.folder("{e}") }
   var state = folder.load(path) catch e { fail Failure.folder("{e}") }
 
   before = state.ledger.rows()
-  if command is :rebuild(_) { state = State { ..State.new(), history: state.history } }
+  if mode is :rebuild { state = State { ..State.new(), history: state.history } }
   recomputed = catch_up(servers, edit state)
   after = state.ledger.rows()
   revised = state.history.record(before, after, calendar.date_of(Clock.now()))
@@ -206,11 +208,37 @@ fn run(command: Command) {
   Console.print("days: {after.size}, recomputed: {recomputed}, revised: {revised}")
 }
 
+fn print_faults(path: Path) {
+  // It asks no server, and creates and changes nothing.
+  claim never uses network
+  claim never uses files except [io.read]
+
+  state = folder.last_saved(path) catch e { fail Failure.folder("{e}") }
+
+  // A station at a time, since years of readings can all be out of range.
+  io.with_stdout(add => {
+    add(report.faults_header)
+    for id in state.ledger.station_ids().sorted() {
+      add(report.faults(id, state.ledger.faults_of(id)))
+    }
+  }) catch e {
+    fail Failure.output("can't print the faults: {e}")
+  }
+}
+
+fn carry_out(command: Command) {
+  match command {
+    :update(named) => run(:update, named.path())
+    :rebuild(named) => run(:rebuild, named.path())
+    :faults(named) => print_faults(named.path())
+  }
+}
+
 fn main() -> u8 {
   options = cli.read<Options>("riverflow") catch e { return cli.report(e) }
-  run(options.command) catch failure {
+  carry_out(options.command) catch failure {
     message = match failure {
-      :server(line) | :bad_setting(line) | :folder(line) => line
+      :server(line) | :bad_setting(line) | :folder(line) | :output(line) => line
     }
 
     return io.report(exit_code(failure), "riverflow: {message}")

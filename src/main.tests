@@ -534,9 +534,7 @@ test "the rules for a sensor apply to its rounded numbers" {
 
 test "a sensor that's incomplete, impossible or overlaps another stops an update" {
   with_servers(() => {
-    read_at_noon("obidos", 1, "5")
-    list_sensor()
-    expect run_command("update out").exit_code == 0
+    publish_failed_check()
     saved = saved_files()
 
     (original, replacement, fault) = each(
@@ -552,6 +550,7 @@ test "a sensor that's incomplete, impossible or overlaps another stops an update
     run = run_command("update out")
     expect run.exit_code == 1 and saved_files() == saved
     expect run.stderr.contains("obidos") and run.stderr.contains(fault)
+    expect listed_faults() == [failed_check]
   })
 }
 
@@ -562,6 +561,15 @@ fn read_by_sensor(local_time: Str, level: rating.Meters?, id: Str = "obidos") {
 // The last three cells of each row of a station whose name has no comma.
 fn published_rows() -> List<Text> {
   lines_of("out/flows.csv").map(line => line.split(',').list()[2..].join(","))
+}
+
+// The lines that `faults` prints after its header.
+fn listed_faults(folder_name: Str = "out") -> List<Text> {
+  run = run_command("faults {folder_name}")
+  lines = run.stdout.lines().map(line => "{line}")
+  expect run.exit_code == 0 and run.stderr.is_empty() and run.stdout.ends_with("\n")
+  expect lines[0] == "station,time,fault,sensor_level,hand_level"
+  lines[1..]
 }
 
 fn summary(days: Int, recomputed: Int, revised: Int) -> CommandResult {
@@ -583,6 +591,12 @@ test "an automatic reading that's out of range is set aside, and a hand reading 
       ",above_table,automatic",
       ",below_table,manual",
     ]
+    expect run_command("faults out").stdout == """
+      station,time,fault,sensor_level,hand_level
+      obidos,2026-03-01T13:00:00-04:00,out_of_range,-9999.000,
+      obidos,2026-03-02T12:00:00-04:00,out_of_range,15.001,
+
+      """
   })
 }
 
@@ -632,17 +646,22 @@ test "a hand reading is compared with the nearest automatic one that's in range"
   with_servers(() => {
     list_sensor()
     read_by_hand("03-01T12:00", 5)
-    (sensed, row): (List<(Str, rating.Meters)>, Str) = each(
-      ([("12:00", 5.1)], "500.000,fair,mixed"),
-      ([("12:00", 5.101)], "500.000,screened_fair,manual"),
-      ([("12:30", 7)], "500.000,screened_fair,manual"),
-      ([("12:31", 7)], "597.847,fair,mixed"),
-      ([("11:45", 5), ("12:15", 7)], "598.958,fair,mixed"),
-      ([("12:00", -9999), ("12:15", 12)], "500.000,screened_fair,manual"),
+    (sensed, row, faults): (List<(Str, rating.Meters)>, Str, List<Str>) = each(
+      ([("12:00", 5.1)], "500.000,fair,mixed", []),
+      ([("12:00", 5.101)], "500.000,screened_fair,manual", ["disagrees,5.101,5.000"]),
+      ([("12:30", 7)], "500.000,screened_fair,manual", ["disagrees,7.000,5.000"]),
+      ([("12:31", 7)], "597.847,fair,mixed", []),
+      ([("11:45", 5), ("12:15", 7)], "598.958,fair,mixed", []),
+      (
+        [("12:00", -9999), ("12:15", 12)],
+        "500.000,screened_fair,manual",
+        ["disagrees,12.000,5.000", "out_of_range,-9999.000,"],
+      ),
     )
     for (time, level) in sensed { read_by_sensor("03-01T{time}", level) }
     expect run_command("update out") == summary(1, 1, 0)
     expect published_rows() == [row]
+    expect listed_faults() == faults.map(fault => "obidos,2026-03-01T12:00:00-04:00,{fault}")
   })
 }
 
@@ -670,6 +689,8 @@ const week_with_failed_check: List<Text> = [
   sound_day,
 ]
 
+const failed_check: Text = "obidos,2026-03-04T12:00:00-04:00,disagrees,5.000,6.000"
+
 fn send_sound_week() {
   for day in 1..=7 { read_by_sensor("03-0{day}T12:00", 5) }
   for day in [2, 6] { read_by_hand("03-0{day}T12:00", 5) }
@@ -685,6 +706,7 @@ fn publish_failed_check() {
   read_by_hand("03-04T12:00", 6)
   expect run_command("update out") == summary(7, 3, 3)
   expect published_rows() == week_with_failed_check
+  expect listed_faults() == [failed_check]
 }
 
 test "a failed check reaches to the checks on either side, until it's corrected" {
@@ -698,6 +720,7 @@ test "a failed check reaches to the checks on either side, until it's corrected"
     expect run_command("update out") == summary(7, 5, 5)
     expect published_rows()
       == [sound_day, checked_day, sound_day, checked_day, sound_day, sound_day, sound_day]
+    expect listed_faults().is_empty()
     expect run_command("rebuild out") == summary(7, 7, 0)
   })
 }
@@ -713,6 +736,7 @@ test "a failed check doesn't reach another sensor, or outlast its own" {
     Peers.set_rating("obidos", straight_rating_json)
     expect run_command("update out") == summary(7, 2, 2)
     expect published_rows() == sound_week[..3] + ["600.000,fair,mixed"] + sound_week[4..]
+    expect listed_faults().is_empty()
   })
 }
 
@@ -737,6 +761,7 @@ test "a check compares heights, each by its own zero, even across midnight" {
     list_moved_gauge("8.5")
     expect run_command("update out") == summary(2, 2, 2)
     expect published_rows() == [faulty_day, "550.000,poor,manual"]
+    expect listed_faults() == ["obidos,2026-03-02T00:10:00-04:00,disagrees,5.000,7.000"]
   })
 }
 
@@ -745,10 +770,53 @@ test "the wildest hand reading fails its check, and flags its day" {
     list_sensor()
     read_by_sensor("03-01T12:00", 5)
     read_by_sensor("03-02T12:00", 5)
-    (level, flag) = each((Int.max_value(), "above_table"), (Int.min_value(), "below_table"))
+    (level, flag, shown) = each(
+      (Int.max_value(), "above_table", "9223372036854775.807"),
+      (Int.min_value(), "below_table", "-9223372036854775.808"),
+    )
     read_by_hand("03-01T12:00", rating.Meters.units(level))
     expect run_command("update out") == summary(2, 2, 0)
     expect published_rows() == [",{flag},manual", faulty_day]
+    expect listed_faults() == ["obidos,2026-03-01T12:00:00-04:00,disagrees,5.000,{shown}"]
+  })
+}
+
+// ## Listing the faults
+
+test "faults go by station and time, whatever order they arrive in" {
+  with_servers(() => {
+    for id in ["tefe, \"porto\"", "=1+1", "obidos"] {
+      Peers.set_rating(id, with_sensors("[{sensor_json}]"))
+      read_by_sensor("03-02T12:00", 5, id)
+      read_by_hand("03-02T12:00", -0.5, id)
+      read_by_sensor("03-01T23:00", 16, id)
+    }
+
+    expect run_command("update out").exit_code == 0
+    expect listed_faults() == [`"'=1+1"`, "obidos", `"tefe, ""porto"""`].flat_map(name => [
+      "{name},2026-03-01T23:00:00-04:00,out_of_range,16.000,",
+      "{name},2026-03-02T12:00:00-04:00,disagrees,5.000,-0.500",
+    ])
+  })
+}
+
+test "listing the faults asks no server, and changes no file" {
+  with_servers(() => {
+    publish_failed_check()
+    read_by_hand("03-04T12:00", 5)
+    (saved, since) = (saved_files(), checkpoint())
+    expect listed_faults() == [failed_check]
+    expect saved_files() == saved and since.outgoing_calls("GET /changes").is_empty()
+  })
+}
+
+test "listing the faults needs a saved run, and no setting" {
+  scenarios.run(main, autostart: false, () => {
+    run = run_command("faults out")
+    expect run.exit_code == 3 and run.stdout.is_empty() and run.stderr.contains("no saved run")
+
+    write_file("out/state.bin", earlier_state())
+    expect listed_faults().is_empty()
   })
 }
 
@@ -765,6 +833,10 @@ const earlier_state_base64 = """
   DgrAciAZiBMcALDrDgoZJ1CCdVk7n4IIgS/qwl2rGiChB8BgWMA/QoF6VKEDFzJEfNjGwD9CGYgTHACw6w4KghgvTS+hA7gV
   jC/6mx4A0EgcDJsFGRAn4KEDuBX6m1PbHgDQSBwMmwXgogL/bl2rGRAnABkgThpAQg8YCuJd
   """
+
+fn earlier_state() -> List<u8> {
+  codec.from_base64(earlier_state_base64.replace("\n", "")) else panic("it's base64")
+}
 
 const earlier_revised = """
   revision,revised_on,station,date,old_flow_m3s,old_quality,old_source,flow_m3s,quality,source
@@ -786,14 +858,14 @@ const earlier_flows = """
 
 test "an earlier release's folder carries on without a rebuild, and keeps its revised days" {
   with_servers(() => {
-    state = codec.from_base64(earlier_state_base64.replace("\n", "")) else panic("it's base64")
-    write_file("out/state.bin", state)
+    write_file("out/state.bin", earlier_state())
     write_file("out/revised.csv", earlier_revised)
     write_file("out/flows.csv", earlier_flows)
     Peers.set_rating("obidos", straight_rating_json)
     send_sound_week()
     read_by_hand("03-04T12:00", 6)
 
+    expect listed_faults().is_empty()
     expect run_command("update out") == summary(7, 0, 0)
     expect read_file("out/flows.csv") == earlier_flows
     expect read_file("out/revised.csv") == earlier_revised
@@ -862,7 +934,7 @@ test "a damaged state is reported, and isn't overwritten" (position: u16, is_cut
     if is_cut { saved.truncate(index) } else { saved[index] ^= 1 }
     write_file("out/state.bin", saved)
 
-    for command in ["update out", "rebuild out"] {
+    for command in ["update out", "rebuild out", "faults out"] {
       run = run_command(command)
       expect run.exit_code == 3 and run.stderr.contains("is damaged")
     }
@@ -1017,6 +1089,15 @@ test "two runs at once act as if one ran after the other" {
   with_servers(() => {
     publish_and_correct()
     check_concurrent("update out", each("update out", "rebuild out"))
+  })
+}
+
+test "faults that are listed during an update are those from before it or after it" {
+  set_time_limit(120s)
+  with_servers(() => {
+    publish_failed_check()
+    read_by_hand("03-04T12:00", 7)
+    check_concurrent("update out", "faults out")
   })
 }
 

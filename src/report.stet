@@ -1,8 +1,10 @@
-// The published files, as CSV.
+// The published files and the list of faults, as CSV.
 import csv
+import ./calendar
 import ./daily { Row }
 import ./history { Revision }
 import ./ledger { Rows }
+import ./screening { Fault }
 
 // Station names come from the feed, so the writer stops a spreadsheet from running one.
 fn new_writer() -> csv.Writer { csv.Writer.for_people(',', line_ending: :lf) }
@@ -33,6 +35,29 @@ pub fn revised(revisions: [Revision]) -> Text {
   }
 
   writer.take_text()
+}
+
+pub const faults_header = "station,time,fault,sensor_level,hand_level\n"
+
+// One line for each of a station's faults. Only the name goes through the writer, which would put
+// quotes around every cell of a line that has a negative level.
+pub fn faults(id: Text, list: [Fault]) -> Text {
+  var writer = new_writer()
+  writer.write_row([id])
+  written = writer.take_text()
+  name = written.trim_suffix("\n")
+
+  var lines = ""
+  for fault in list {
+    details = match fault.problem {
+      :disagrees(sensor_level, hand_level) => "disagrees,{sensor_level},{hand_level}"
+      :out_of_range(level) => "out_of_range,{level},"
+    }
+
+    lines.add("{name},{calendar.format(fault.time)},{details}\n")
+  }
+
+  lines
 }
 
 fn cells_or_blanks(row: Row?) -> List<Text> {

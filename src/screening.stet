@@ -12,6 +12,9 @@ pub data Observation { time: Moment, source: Source, level: Meters }
 // A hand reading, and the level of the automatic reading that it was compared with.
 pub data Check { time: Moment, sensor_level: Meters, hand_level: Meters, has_failed: Bool }
 
+pub type Problem = disagrees(sensor_level: Meters, hand_level: Meters) | out_of_range(Meters)
+pub data Fault { time: Moment, problem: Problem }
+
 pub fn observation(date: Date, reading: Reading) -> Observation {
   time = calendar.moment(date, reading.time)
   Observation { time, source: reading.source, level: reading.level }
@@ -89,4 +92,22 @@ pub fn is_set_aside(taken: Observation, rating: Rating, checks: [Check]) -> Bool
 // Those of a day's readings that aren't set aside.
 pub fn kept(date: Date, readings: [Reading], rating: Rating, checks: [Check]) -> List<Reading> {
   readings.filter(reading => not is_set_aside(observation(date, reading), rating, checks))
+}
+
+// In order of time, with a failed check before a reading that's out of range at the same moment.
+pub fn faults(record: [Observation], rating: Rating, checks: [Check]) -> List<Fault> {
+  failed = checks.filter(each => each.has_failed).map(each => {
+    Fault { time: each.time, problem: :disagrees(each.sensor_level, each.hand_level) }
+  })
+
+  wild = record.filter(taken => is_out_of_range(taken, rating)).map(taken => {
+    Fault { time: taken.time, problem: :out_of_range(taken.level) }
+  })
+
+  (failed + wild).sorted_by(fault => fault.time)
+}
+
+fn is_out_of_range(taken: Observation, rating: Rating) -> Bool {
+  sensor = rating.sensor_at(taken.time) else return false
+  taken.source == :automatic and not sensor.can_read(taken.level)
 }

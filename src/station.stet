@@ -5,7 +5,7 @@ import ./calendar { LocalTime }
 import ./daily { Row }
 import ./rating { Meters, Rating, have_same_in_force }
 import ./readings { Reading, Readings, Source, is_in_order, is_revision }
-import ./screening { Check, Observation }
+import ./screening { Check, Fault, Observation }
 
 // `row` is none while the day is waiting to be recomputed.
 pub data Day { readings: Readings, row: Row? }
@@ -123,6 +123,8 @@ pub fn Station.set_rating(edit self, rating: Rating) {
   @rating = rating
   @checks = checks
 }
+
+pub fn Station.faults(self) -> List<Fault> { screening.faults(@record(), @rating, @checks) }
 
 // All of the readings, in order of time.
 fn Station.record(self) -> List<Observation> {
