@@ -9,7 +9,7 @@ import server/scenarios {
   set_peer_behavior, write_file,
 }
 import ./helpers { Noise, at, sample_rating_json }
-import ./model { Lag, Level, Model, Site, Slot, Survey }
+import ./model { Lag, Level, Model, Shift, Site, Slot, Survey, Tick }
 import ./rating
 
 with scenarios
@@ -740,6 +740,40 @@ test "a failed check doesn't reach another sensor, or outlast its own" {
   })
 }
 
+test "a hand reading isn't compared with another sensor's reading, however near it is" {
+  with_servers(() => {
+    first = sensor_json.replace(`"lowest"`, `"until": "2026-03-01T12:00:00-04:00", "lowest"`)
+    list_sensor("{first}, {sensor_json.replace("2020-01-01T00", "2026-03-01T12")}")
+    read_by_sensor("03-01T11:59", 9)
+    read_by_hand("03-01T12:00", 5)
+    expect run_command("update out").exit_code == 0
+    expect listed_faults().is_empty()
+
+    read_by_sensor("03-01T12:30", 7)
+    expect run_command("update out").exit_code == 0
+    expect listed_faults() == ["obidos,2026-03-01T12:00:00-04:00,disagrees,7.000,5.000"]
+  })
+}
+
+test "a reading with no zero is never compared, but a failed check sets it aside" {
+  with_servers(() => {
+    surveyed_at_noon = straight_rating_json.replace(
+      `"2020-01-01T00:00:00-04:00", "elevation"`,
+      `"2026-03-01T12:00:00-04:00", "elevation"`,
+    )
+    Peers.set_rating("obidos", with_sensors("[{sensor_json}]", surveyed_at_noon))
+    read_by_sensor("03-01T11:59", 9)
+    read_by_hand("03-01T12:00", 5)
+    read_by_sensor("03-01T12:20", 5)
+    expect run_command("update out").exit_code == 0
+    expect published_rows() == [",no_zero,mixed"] and listed_faults().is_empty()
+
+    read_by_sensor("03-01T12:20", 7)
+    expect run_command("update out").exit_code == 0
+    expect published_rows() == ["500.000,screened_fair,manual"]
+  })
+}
+
 // The gauge moves to a zero of this elevation as March 2 begins.
 fn list_moved_gauge(elevation: Str) {
   midnight = `"2026-03-02T00:00:00-04:00"`
@@ -1104,11 +1138,13 @@ test "faults that are listed during an update are those from before it or after 
 // ## Against the model
 
 // `correct` and `read_again` pick one of the readings that stand, since a random slot would seldom
-// have one. `read_again` takes another reading at the same moment, in the other way.
+// have one. `read_again` takes another reading at the same moment, in the other way, and
+// `read_nearby` does so in the same tick or the next one either way, so that it's often a check.
 type Step =
   | read(Slot, Level)
   | read_all_day(Site, Level, List<Lag>)
   | read_again(pick: u8, Level)
+  | read_nearby(pick: u8, Shift, Lag, Level)
   | correct(pick: u8, Level?)
   | survey(Site, Survey?)
   | update
@@ -1173,6 +1209,7 @@ fn World.run_and_compare(edit self, command: Str, recomputed: Int) {
   expect run_command(command) == summary(rows.size, recomputed, lines.size)
   expect lines_of("out/flows.csv") == rows.map((day, row) => "{day},{row}")
   expect lines_of("out/revised.csv") == @revised
+  expect listed_faults() == @now.faults()
 
   @updated = @now
   @corrected_days.clear()
@@ -1199,6 +1236,10 @@ test "every update matches the model, and the last matches a rebuild" (
         :read_again(pick, level) => if world.standing(pick) is some(slot) {
           world.send_level(Slot { ..slot, is_manual: not slot.is_manual }, level)
         }
+        :read_nearby(pick, shift, lag, level) => if world.standing(pick) is some(slot) {
+          tick = Tick.of(slot.tick + shift - 1) else slot.tick
+          world.send_level(Slot { ..slot, tick, lag, is_manual: not slot.is_manual }, level)
+        }
         :correct(pick, level) => if world.standing(pick) is some(slot) {
           world.send_level(slot, level)
         }
@@ -1216,6 +1257,7 @@ test "every update matches the model, and the last matches a rebuild" (
 
     expect run_command("rebuild fresh").exit_code == 0
     expect read_file("fresh/flows.csv") == read_file("out/flows.csv")
+    expect listed_faults("fresh") == listed_faults()
     expect run_command("rebuild out").stdout.ends_with("revised: 0\n")
   })
 }

@@ -15,6 +15,7 @@ pub type Shift = Int where 0 <= it <= 2
 pub table Lag | seconds: Int {
   prompt      | 0
   one_second  | 1
+  half_hour   | 1800
   uneven      | 2233
   one_hour    | 3600
   last        | 7199
@@ -28,6 +29,17 @@ pub data Level { meters: WholeMeters, millimeters: Millimeters }
 
 pub type Curve = first | second | second_revised
 
+// Each sensor's range and tolerance. They fall among the levels that are drawn.
+pub table Make | lowest: Int | highest: Int | tolerance: Int {
+  strict       | 0           | 9999         | 0
+  narrow       | 1000        | 7000         | 1000
+  lenient      | -1000       | 9000         | 4000
+}
+
+// The first sensor is in force until it's removed, and the next may be fitted only some ticks
+// later.
+pub data Sensors { first: Make?, removed_at: Tick?, missing_for: Shift, next: Make? }
+
 // The gauge's zero is 0 m until it's moved, and the new one may be surveyed only some ticks later.
 // The first table holds until the riverbed shifts.
 pub data Survey {
@@ -37,6 +49,7 @@ pub data Survey {
   zero_millimeters: Millimeters,
   shifted_at: Tick,
   next_curve: Curve?,
+  sensors: Sensors,
 }
 
 pub data Model { levels: Map<Slot, Level> = Map(), surveys: Map<Site, Survey> = Map() }
@@ -50,7 +63,10 @@ pub fn Level.total(self) -> Int { 1000 * @meters + @millimeters }
 
 pub fn moment(time: Int) -> Moment { at("03-01T00:00") + 1s * time }
 
-fn thousandths(number: Int) -> Text { "{number / 1000}.{(number % 1000).zero_pad(3)}" }
+fn thousandths(number: Int) -> Text {
+  if number < 0 { return "-{thousandths(-number)}" }
+  "{number / 1000}.{(number % 1000).zero_pad(3)}"
+}
 
 // Each point's height and flow.
 fn Curve.points(self) -> List<(Int, Int)> {
@@ -69,6 +85,26 @@ fn Curve.json(self) -> Text {
   "\"points\": [{points.join(", ")}]"
 }
 
+fn Make.json(self) -> Text {
+  "\"lowest\": {thousandths(@lowest)}, \"highest\": {thousandths(@highest)}, "
+    + "\"tolerance\": {thousandths(@tolerance)}"
+}
+
+// The later sensor is listed first.
+fn Sensors.json(self) -> List<Text> {
+  var listed = List<Text>()
+  var period: Text = `"from": "2020-01-01T00:00:00Z"`
+  if @removed_at is some(tick) {
+    period += ", \"until\": \"{moment(7200 * tick)}\""
+    if @next is some(make) {
+      listed.push("\{\"from\": \"{moment(7200 * (tick + @missing_for))}\", {make.json()}}")
+    }
+  }
+
+  if @first is some(make) { listed.push("\{{period}, {make.json()}}") }
+  listed
+}
+
 fn Survey.moved_zero(self) -> Int { 1000 * @new_zero + @zero_millimeters }
 
 pub fn Survey.json(self) -> Text {
@@ -81,7 +117,11 @@ pub fn Survey.json(self) -> Text {
   shifted = moment(7200 * @shifted_at)
   var tables: List<Text> = ["\{{from}, \"until\": \"{shifted}\", {Curve.first.json()}}"]
   if @next_curve is some(curve) { tables.push("\{\"from\": \"{shifted}\", {curve.json()}}") }
-  json.object().raw_list("zeros", zeros).raw_list("tables", tables).finish()
+  json.object()
+    .raw_list("zeros", zeros)
+    .raw_list("tables", tables)
+    .raw_list("sensors", @sensors.json())
+    .finish()
 }
 
 fn Model.zero(self, slot: Slot) -> Int? {
@@ -93,6 +133,80 @@ fn Model.zero(self, slot: Slot) -> Int? {
 fn Model.curve(self, slot: Slot) -> Curve? {
   survey = try @surveys.get(slot.site)
   if slot.tick < survey.shifted_at { Curve.first } else { survey.next_curve }
+}
+
+data Sensor { site: Site, is_first: Bool, make: Make }
+
+fn Model.sensor(self, slot: Slot) -> Sensor? {
+  sensors = (try @surveys.get(slot.site)).sensors
+  if sensors.removed_at is some(tick) and slot.tick >= tick {
+    if slot.tick < tick + sensors.missing_for { return none }
+    return Sensor { site: slot.site, is_first: false, make: try sensors.next }
+  }
+
+  Sensor { site: slot.site, is_first: true, make: try sensors.first }
+}
+
+fn Model.is_out_of_range(self, slot: Slot) -> Bool {
+  sensor = @sensor(slot) else return false
+  level = @levels[slot].total()
+  not slot.is_manual and (level < sensor.make.lowest or level > sensor.make.highest)
+}
+
+fn Model.height(self, slot: Slot) -> Int? { (try @zero(slot)) + @levels[slot].total() }
+
+data Check { by_hand: Slot, sensed: Slot, has_failed: Bool }
+
+fn Model.check(self, by_hand: Slot) -> Check? {
+  if not by_hand.is_manual { return none }
+  sensor = try @sensor(by_hand)
+  near = @levels.keys().filter(slot => {
+    not slot.is_manual
+      and (slot.time() - by_hand.time()).abs() <= 30 * 60
+      and @sensor(slot) == sensor
+      and not @is_out_of_range(slot)
+      and @zero(slot) is not none
+  })
+
+  sensed = try near.min_by(slot => ((slot.time() - by_hand.time()).abs(), slot.time()))
+  difference = (try @height(sensed)) - (try @height(by_hand))
+  Check { by_hand, sensed, has_failed: difference.abs() > sensor.make.tolerance }
+}
+
+fn Model.checks(self) -> List<Check> { @levels.keys().filter_map(slot => @check(slot)) }
+
+fn Model.set_aside(self) -> List<Slot> {
+  checks = @checks()
+  @levels.keys().filter(slot => {
+    own = checks.filter(check => @sensor(check.by_hand) == @sensor(slot))
+    earlier = own.filter(check => check.by_hand.time() <= slot.time())
+    later = own.filter(check => check.by_hand.time() >= slot.time())
+    not slot.is_manual
+      and (@is_out_of_range(slot)
+        or earlier.max_by(check => check.by_hand.time())?.has_failed == true
+        or later.min_by(check => check.by_hand.time())?.has_failed == true)
+  })
+}
+
+fn Slot.station_and_time(self) -> Text {
+  clock = [@time() / 3600 % 24, @time() / 60 % 60, @time() % 60].map(part => part.zero_pad(2))
+  "{@day()}T{clock.join(":")}-04:00"
+}
+
+fn Model.level_text(self, slot: Slot) -> Text { thousandths(@levels[slot].total()) }
+
+// The lines that `faults` prints after its header.
+pub fn Model.faults(self) -> List<Text> {
+  disagreements = @checks().filter(check => check.has_failed).map(check => {
+    levels = "{@level_text(check.sensed)},{@level_text(check.by_hand)}"
+    "{check.by_hand.station_and_time()},disagrees,{levels}"
+  })
+
+  out_of_range = @levels.keys().filter(slot => @is_out_of_range(slot)).map(slot => {
+    "{slot.station_and_time()},out_of_range,{@level_text(slot)},"
+  })
+
+  (disagreements + out_of_range).sorted()
 }
 
 type Answer = flow(Int) | flag(Text)
@@ -113,7 +227,7 @@ fn Model.answer(self, slot: Slot) -> Answer {
   :flow(rounded(low_flow * (high - height) + high_flow * (height - low), high - low))
 }
 
-fn Model.flow_and_quality(self, day: Int, slots: [Slot]) -> Text {
+fn Model.flow_and_quality(self, day: Int, slots: [Slot], prefix: Str) -> Text {
   for flag in ["above_table", "below_table", "no_zero", "no_table"] {
     if slots.any(slot => @answer(slot) == :flag(flag)) { return ",{flag}" }
   }
@@ -135,16 +249,24 @@ fn Model.flow_and_quality(self, day: Int, slots: [Slot]) -> Text {
     }
   }
 
-  "{thousandths(rounded(doubled_volume, 2 * seconds_a_day))},{quality}"
+  "{thousandths(rounded(doubled_volume, 2 * seconds_a_day))},{prefix}{quality}"
 }
 
 // The flow, quality and source of each day that has readings, by its station and date.
 pub fn Model.rows(self) -> Map<Text, Text> {
+  set_aside = @set_aside()
   var rows = Map<Text, Text>()
   for site in Site.all {
     for day in 0..3 {
-      slots = @levels.keys().filter(slot => slot.site == site and slot.tick / 12 == day)
-      if slots.is_empty() { continue }
+      taken = @levels.keys().filter(slot => slot.site == site and slot.tick / 12 == day)
+      if taken.is_empty() { continue }
+      slots = taken.filter(slot => not set_aside.has(slot))
+      if slots.is_empty() {
+        rows[taken[0].day()] = ",sensor_fault,automatic"
+        continue
+      }
+
+      prefix = if slots.size < taken.size { "screened_" } else { "" }
       by_hand = slots.count(slot => slot.is_manual)
       source = if by_hand == 0 {
         "automatic"
@@ -154,7 +276,7 @@ pub fn Model.rows(self) -> Map<Text, Text> {
         "mixed"
       }
 
-      rows[slots[0].day()] = "{@flow_and_quality(day, slots)},{source}"
+      rows[slots[0].day()] = "{@flow_and_quality(day, slots, prefix)},{source}"
     }
   }
 
@@ -171,12 +293,14 @@ pub fn Model.missing_from_list(self, published: Model) -> List<Site> {
 }
 
 // The days that have been corrected, or that have a reading under another zero or table than
-// they had before.
+// they had before, or one that has been set aside or brought back.
 pub fn Model.affected_days(self, before: Model, corrected: Set<Text>) -> Set<Text> {
+  (was_set_aside, set_aside) = (before.set_aside(), @set_aside())
   affected = @levels.keys().filter(slot => {
     corrected.has(slot.day())
       or @zero(slot) != before.zero(slot)
       or @curve(slot) != before.curve(slot)
+      or set_aside.has(slot) != was_set_aside.has(slot)
   })
 
   Set.of(affected.map(slot => slot.day()))
