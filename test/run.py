@@ -11,6 +11,8 @@ import time
 sys.dont_write_bytecode = True
 import servers
 
+HEADER = "station,time,fault,sensor_level,hand_level\n"
+
 stations = int(os.environ.get("STATIONS", 10))
 days = int(os.environ.get("DAYS", 730))
 network = servers.Network(stations, days)
@@ -54,5 +56,32 @@ assert run("update", "out") == summary(1, 1)
 assert rows("out/flows.csv")[0] == first[0]
 assert len(rows("out/revised.csv")) == days - 8
 
+# Every station gets a sensor. An observer's slip then sets aside all that one of them has sent,
+# until a check on the last day limits its reach.
+for rating in network.ratings.values():
+    rating["sensors"] = [
+        {"from": servers.START.isoformat(), "lowest": -1, "highest": 15, "tolerance": 0.1}
+    ]
+assert run("update", "out") == summary(0, 0)
+assert run("faults", "out") == HEADER
+
+sensed = network.change(0)
+network.corrections.append({**sensed, "source": "manual", "level": 2})
+assert run("update", "out") == summary(days, days)
+assert sum(row["quality"] == "sensor_fault" for row in rows("out/flows.csv")) == days - 1
+
+last_day = network.change((days - 1) * servers.READINGS_A_DAY * stations)
+network.corrections.append({**last_day, "source": "manual"})
+assert run("update", "out") == summary(1, 1)
+faults = HEADER + f"station-1,{sensed['time']},disagrees,7.000,2.000\n"
+assert run("faults", "out") == faults
+
 assert run("rebuild", "fresh") == summary(stations * days, 0)
 assert pathlib.Path("fresh/flows.csv").read_bytes() == pathlib.Path("out/flows.csv").read_bytes()
+assert run("faults", "fresh") == faults
+
+# It needs no setting, and doesn't create the folder that it's given.
+command = [os.environ["PROGRAM"], "faults"]
+assert subprocess.check_output([*command, "out"], env={}, text=True) == faults
+assert subprocess.run([*command, "missing"], env={}).returncode == 3
+assert not os.path.exists("missing")
