@@ -1,7 +1,9 @@
 // Turns one day's readings into the row that's published for it.
 import time { Date }
 import ./calendar { SinceMidnight }
-import ./rating { Conversion, CubicMetersPerSecond, Flag, Flow, Rating, is_beyond_table }
+import ./rating {
+  Conversion, CubicMetersPerSecond, Flag, Flow, Rating, have_same_in_force, is_beyond_table,
+}
 import ./readings { Reading, Source, is_in_order }
 import ./screening { Check }
 
@@ -24,6 +26,29 @@ data Sample { time: SinceMidnight, flow: Flow }
 pub fn row(date: Date, readings: [Reading], rating: Rating, checks: [Check]) -> Row? {
   claim (result is none) == readings.is_empty()
 
+  // The readings that are kept give the row, as if the others had never been taken.
+  claim if plain_row(date, screening.kept(date, readings, rating, checks), rating) is some(plain) {
+    result is some(found)
+      and found.sources == plain.sources
+      and is_labeled(found.outcome, plain.outcome, is_any_set_aside(date, readings, rating, checks))
+  }
+
+  claim if result is some(found) {
+    (found.outcome == :sensor_fault) == every reading in readings {
+      screening.is_set_aside(screening.observation(date, reading), rating, checks)
+    }
+  }
+
+  claim if result is some(found) and found.outcome == :sensor_fault { found.sources == :automatic }
+
+  // Nobody is given an ordinary flow for a day on which a reading was set aside, or on which any
+  // reading was beyond its table.
+  claim if result is some(found) and found.outcome is :flow(_, :good | :fair | :poor) {
+    not is_any_set_aside(date, readings, rating, checks) and every reading in readings {
+      not is_beyond_table(rating, calendar.moment(date, reading.time), reading.level)
+    }
+  }
+
   kept = screening.kept(date, readings, rating, checks)
   plain = plain_row(date, kept, rating)
   if kept.size == readings.size { return plain }
@@ -41,6 +66,10 @@ table screened(label: Coverage) -> Coverage {
 // The row that these readings give if they all count.
 fn plain_row(date: Date, readings: [Reading], rating: Rating) -> Row? {
   claim (result is none) == readings.is_empty()
+
+  claim if result is some(found) {
+    found.outcome is :flow(_, :good | :fair | :poor) | :flagged(_)
+  }
 
   // Nobody is given a flow for a day on which the river was beyond its table.
   claim if result is some(found) and found.outcome is :flow(_, _) {
@@ -121,6 +150,7 @@ pub spec fn hides(shown: Flag, conversion: Conversion) -> Bool {
 
 fn outcome(day: [Converted]) -> Outcome {
   require not day.is_empty()
+  claim result is :flow(_, :good | :fair | :poor) | :flagged(_)
   claim (result is :flow(_, _)) == every each in day { each.conversion is :flow(_) }
   claim if result is :flagged(flag) {
     any each in day { each.conversion == :flagged(flag) }
@@ -237,6 +267,23 @@ fn coverage(gap: Duration) -> Coverage {
 
 // ## What a day's flow and label mean
 
+spec fn is_any_set_aside(date: Date, readings: [Reading], rating: Rating, checks: [Check]) -> Bool {
+  any reading in readings {
+    screening.is_set_aside(screening.observation(date, reading), rating, checks)
+  }
+}
+
+// Whether the outcome is the plain one, but with a screened day's label if it's one that has a
+// flow.
+spec fn is_labeled(shown: Outcome, plain: Outcome, is_screened: Bool) -> Bool {
+  match plain {
+    :flow(flow, :good) if is_screened => shown == :flow(flow, :screened_good)
+    :flow(flow, :fair) if is_screened => shown == :flow(flow, :screened_fair)
+    :flow(flow, :poor) if is_screened => shown == :flow(flow, :screened_poor)
+    else => shown == plain
+  }
+}
+
 spec fn is_day_in_order(day: [Converted]) -> Bool {
   every i in 0..day.size {
     every j in 0..i { day[j].time < day[i].time or replaces(day[i], day[j]) }
@@ -311,4 +358,36 @@ spec fn has_no_gap_over(limit: Duration, samples: [Sample]) -> Bool {
 spec fn is_within_flows(flow: Flow, day: [Converted]) -> Bool {
   (any each in day { each.conversion is :flow(least) and least <= flow })
     and any each in day { each.conversion is :flow(greatest) and flow <= greatest }
+}
+
+// A row depends on the rating and the checks only through each reading's zero and table, and
+// whether it's set aside.
+pub proof fn rows_agree(
+  date: Date,
+  readings: [Reading],
+  a: Rating,
+  a_checks: [Check],
+  b: Rating,
+  b_checks: [Check],
+) {
+  require every reading in readings {
+    taken = screening.observation(date, reading)
+    have_same_in_force(a, b, taken.time)
+      and screening.is_set_aside(taken, a, a_checks) == screening.is_set_aside(taken, b, b_checks)
+  }
+
+  claim row(date, readings, a, a_checks) == row(date, readings, b, b_checks)
+
+  kept = screening.kept(date, readings, a, a_checks)
+  screening.same_are_kept(date, readings, a, a_checks, b, b_checks)
+  plain_rows_agree(date, kept, a, b)
+}
+
+proof fn plain_rows_agree(date: Date, readings: [Reading], a: Rating, b: Rating) {
+  require every reading in readings { a.agrees_with(b, calendar.moment(date, reading.time)) }
+  claim plain_row(date, readings, a) == plain_row(date, readings, b)
+
+  prove every reading in readings { convert(date, reading, a) == convert(date, reading, b) }
+  prove readings.map(reading => convert(date, reading, a))
+    == readings.map(reading => convert(date, reading, b))
 }

@@ -38,7 +38,11 @@ pub spec fn Ledger.row_on(self, id: Text, date: Date) -> Row? {
   if @stations.get(id) is some(found) { found.row_on(date) } else { none }
 }
 
-// Whether each row is what its readings and these ratings give, whatever happened before.
+pub spec fn Ledger.has_fault(self, id: Text, fault: Fault) -> Bool {
+  @stations.get(id) is some(found) and found.has_fault(fault)
+}
+
+// Whether each row and check is what its readings and these ratings give, whatever happened before.
 pub spec fn Ledger.is_settled(self, ratings: Map<Text, Rating>) -> Bool {
   every id, each in @stations { each.is_settled_with(rating_of(ratings, id)) }
 }
@@ -119,13 +123,14 @@ pub fn Ledger.settle(edit self, ratings: Map<Text, Rating>) -> Int {
     @row_on(id, date) is none or not @readings_on(id, date).is_empty()
   }
 
-  // A day is only recomputed if a correction made it stale, or its zero or table has changed.
+  // A day is only recomputed if a correction made it stale, its zero or table has changed, or
+  // there's a change in which of its readings are set aside.
   claim before Station.refresh(found) {
     any id, was in (old self).stations {
       every date: Date {
         found.readings_on(date) == was.readings_on(date)
           and if found.is_stale(date) {
-            was.is_stale(date) or was.is_changed_by(rating_of(ratings, id), date)
+            was.is_stale(date) or was.is_changed_by(rating_of(ratings, id), found.checks, date)
           }
       }
     }
@@ -135,8 +140,18 @@ pub fn Ledger.settle(edit self, ratings: Map<Text, Rating>) -> Int {
 
   var recomputed = 0
   for id, edit each in @stations {
+    invariant every other, done in @stations {
+      if not _rest.has(other) {
+        every date: Date {
+          done.row_on(date) is none or not done.readings_on(date).is_empty()
+        }
+      }
+    }
+
+    spec was = each
     each.set_rating(rating_of(ratings, id))
     recomputed += each.refresh()
+    proof station.same_readings_give_same_observations(was, each)
     prove if (old self).is_sound() { each.is_settled_with(rating_of(ratings, id)) }
   }
 
@@ -186,6 +201,8 @@ fn add_rows(edit rows: Rows, id: Text, from: Station) {
 }
 
 pub fn Ledger.faults_of(self, id: Text) -> List<Fault> {
+  claim every fault: Fault { result.has(fault) == @has_fault(id, fault) }
+
   if @stations.get(id) is some(found) { found.faults() } else { [] }
 }
 
@@ -196,6 +213,19 @@ pub spec fn have_same_readings(a: Ledger, b: Ledger) -> Bool {
 pub proof fn same_readings_give_same_rows(a: Ledger, b: Ledger, ratings: Map<Text, Rating>) {
   require have_same_readings(a, b), a.is_settled(ratings), b.is_settled(ratings)
   claim every id: Text, date: Date { a.row_on(id, date) == b.row_on(id, date) }
+  claim every id: Text, fault: Fault { a.has_fault(id, fault) == b.has_fault(id, fault) }
+
+  prove every id: Text {
+    (every date: Date { a.row_on(id, date) == b.row_on(id, date) })
+      and every fault: Fault { a.has_fault(id, fault) == b.has_fault(id, fault) }
+  } by {
+    rating = rating_of(ratings, id)
+    match (a.stations.get(id), b.stations.get(id)) {
+      (some(one), some(other)) => station.settled_stations_agree(one, other, rating)
+      (some(only), none) | (none, some(only)) => station.no_readings_give_nothing(only, rating)
+      (none, none) => {}
+    }
+  }
 }
 
 // The ratings of stations that have sent nothing don't matter, so they needn't be fetched.

@@ -19,6 +19,7 @@ import ./ledger { Ledger }
 import ./rating { Rating }
 import ./rating_server
 import ./report
+import ./screening { Fault }
 import ./station
 
 // Publishes daily river flows, from the levels at LEVELS_URL and the tables at RATINGS_URL.
@@ -213,6 +214,12 @@ fn print_faults(path: Path) {
   claim never uses network
   claim never uses files except [io.read]
 
+  // What it lists for a station is that station's faults in the saved state.
+  claim before report.faults(id, list) {
+    last folder.last_saved returned saved
+      and every fault: Fault { list.has(fault) == saved.ledger.has_fault(id, fault) }
+  }
+
   state = folder.last_saved(path) catch e { fail Failure.folder("{e}") }
 
   // A station at a time, since years of readings can all be out of range.
@@ -247,7 +254,7 @@ fn main() -> u8 {
   0
 }
 
-// ## Updating gives the same rows as rebuilding
+// ## Updating gives the same rows and faults as rebuilding
 // A new state follows any log, and `run` only publishes one that follows it and is up to date. So
 // by this lemma, it makes no difference how many runs it took to reach a place in the feed.
 
@@ -268,6 +275,9 @@ pub proof fn updating_matches_rebuilding(
   require is_up_to_date(updated, log, ratings), is_up_to_date(rebuilt, log, ratings)
   require updated.position.sequence == rebuilt.position.sequence
   claim updated.ledger.rows() == rebuilt.ledger.rows()
+  claim every id: Text, fault: Fault {
+    updated.ledger.has_fault(id, fault) == rebuilt.ledger.has_fault(id, fault)
+  }
 
   feed.same_log_gives_same_readings(updated.ledger, rebuilt.ledger, log, updated.position.sequence)
   ledger.same_readings_give_same_rows(updated.ledger, rebuilt.ledger, ratings)

@@ -93,6 +93,11 @@ pub fn Sensor.can_read(self, level: Meters) -> Bool { @lowest <= level <= @highe
 pub fn Rating.empty() -> Rating { Rating { zeros: [], tables: [] } }
 
 pub fn Rating.zero_at(self, time: Moment) -> Elevation? {
+  claim (result is not none) == @has_zero_at(time)
+  claim every zero in @zeros {
+    if is_in_force(zero.from, zero.until, time) { result == zero.elevation }
+  }
+
   @zeros.first_where(zero => zero.from <= time and is_before(time, zero.until))?.elevation
 }
 
@@ -101,6 +106,10 @@ fn Rating.points_at(self, time: Moment) -> read Points? {
 }
 
 pub fn Rating.sensor_at(self, time: Moment) -> Sensor? {
+  claim every sensor: Sensor {
+    (result == sensor) == (@sensors.has(sensor) and is_in_force(sensor.from, sensor.until, time))
+  }
+
   @sensors.first_where(sensor => sensor.covers(time))
 }
 
