@@ -387,7 +387,6 @@ proof fn plain_rows_agree(date: Date, readings: [Reading], a: Rating, b: Rating)
   require every reading in readings { a.agrees_with(b, calendar.moment(date, reading.time)) }
   claim plain_row(date, readings, a) == plain_row(date, readings, b)
 
-  prove every reading in readings { convert(date, reading, a) == convert(date, reading, b) }
   prove readings.map(reading => convert(date, reading, a))
     == readings.map(reading => convert(date, reading, b))
 }

@@ -29,12 +29,9 @@ pub fn checks(record: [Observation], rating: Rating) -> List<Check> {
   claim if is_chronological(record) { are_checks_of(result, record, rating) }
 
   sensed = record.filter(taken => can_be_checked(taken, rating))
-  prove sensed == record.filter(taken => is_comparable(taken, rating))
   prove if is_chronological(record) { is_chronological(sensed) }
-  prove every taken in sensed { is_comparable(taken, rating) }
   var made = List<Check>()
   for at, taken in record {
-    invariant if is_chronological(record) { do_times_rise(made) }
     invariant every found in made {
       any i in 0..at { record[i].source == :manual and record[i].time == found.time }
     }
