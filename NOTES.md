@@ -1,7 +1,10 @@
 # Notes
 
 ## Open questions
-None.
+- Should a failed check set aside an automatic reading that has no zero? The ticket says that such
+  readings "take no part in checks", and also that any automatic reading next to a failed check is
+  set aside. For now it's never compared, but is set aside like any other, and then doesn't flag its
+  day `no_zero`.
 
 ## Rules that must always hold
 1. Each reading uses the gauge zero and the table that were in force when it was taken.
@@ -31,8 +34,7 @@ None.
 - A day with several flags shows the first of `above_table`, `below_table`, `no_zero`, `no_table`.
 - A day's flow uses only its own readings. The time from midnight to its first, and from its last to
   midnight, count as gaps.
-- An automatic reading with no zero is never compared, but it's set aside like any other if it's out
-  of range or next to a failed check. It then doesn't flag its day `no_zero`.
+- An automatic reading with no zero can still be out of range, since a range is one of levels.
 - Each entry in `sensors` is a sensor of its own, even if the next has the same numbers. A hand
   reading is only compared with an automatic one that was taken under the same entry.
 - A change of sensor only recomputes the days on which it sets a reading aside or brings one back.
@@ -52,6 +54,7 @@ None.
 - One rating that can't be used stops every station, until its server mends it.
 - A rating is refused if it has an elevation beyond 10,000 m either way, or a flow that's negative or
   over 10,000,000 m³/s. A level can be any size, and a wild one is flagged or set aside.
+- `"sensors": null` is the same as leaving it out.
 - A length or a flow may be sent in quotes if it has no exponent, and is rounded in the same way.
 - If state.bin is damaged, or is missing beside a revised.csv, `update` and `rebuild` refuse to
   run, since starting again would erase the list of revised days.

@@ -1,8 +1,8 @@
 # riverflow
 
 Turns revised river gauge readings into daily flows. It follows a feed of levels, converts each one
-with the gauge zero and rating table that were in force when it was taken, and recomputes only the
-days that corrections affect.
+with the gauge zero and rating table that were in force when it was taken, checks each sensor
+against the observer, and recomputes only the days that corrections affect.
 
 ## Running it
 Build it with `stet build`, which writes tmp/main. To try it on made-up readings:
@@ -12,6 +12,7 @@ Build it with `stet build`, which writes tmp/main. To try it on made-up readings
     tmp/main update tmp/flows     # days: 6, recomputed: 6, revised: 0
     tmp/main update tmp/flows     # days: 6, recomputed: 0, revised: 0
     tmp/main rebuild tmp/flows    # days: 6, recomputed: 6, revised: 0
+    tmp/main faults tmp/flows     # station,time,fault,sensor_level,hand_level
     cat tmp/flows/flows.csv
 
 `update` reads what's new, and suits a scheduled job. `rebuild` reads the whole feed and computes
@@ -23,7 +24,7 @@ isn't on the rating server's list. `rebuild` accepts any list, so it's the way t
 Its days are then flagged `no_zero`, like those of any other station that isn't listed.
 
 The whole record is held in memory. With 14 million readings (40 stations for 10 years), an update
-took 2.5 s, and no run needed more than 600 MB.
+took 2 s, or 3 s with a sensor at each station and two checks a day. No run needed more than 700 MB.
 
 ## What it publishes
 **flows.csv** has a line for each station and day that has readings: `station`, `date`, `flow_m3s`,
@@ -35,6 +36,8 @@ is the mean of the readings' flows, each weighted by the part of the day that's 
 | `good` | No gap without a reading is over 3 hours | yes |
 | `fair` | No gap is over 12 hours | yes |
 | `poor` | There's a longer gap | yes |
+| `screened_good`, `screened_fair`, `screened_poor` | The same, after some readings were set aside | yes |
+| `sensor_fault` | Every reading was set aside | no |
 | `above_table`, `below_table` | A height was beyond the table's range | no |
 | `no_zero`, `no_table` | A reading had no gauge zero, or no table, in force | no |
 
@@ -44,7 +47,41 @@ in late, with its old and new values. It only grows. Each run that revises somet
 run refuses to overwrite lines that it didn't write.
 
 **state.bin** is the program's own, and needn't be published. Back up and restore the whole
-folder together.
+folder together. A folder from before there were sensors carries on without a rebuild.
+
+## Checking the sensors
+If a station's rating lists sensors, each is judged alone, by the readings that were taken while it
+was in force. A reading with no sensor in force always counts.
+
+1. An automatic reading whose level is below `lowest` or above `highest` is out of range, and is set
+   aside.
+2. A hand reading is a **check** if there's an automatic reading in range at most 30 minutes from
+   it, even on another day. It's compared with the nearest, or the earlier on a tie. Readings with
+   no zero take no part in checks.
+3. The check fails if the two heights, each by its own zero, differ by more than `tolerance`. Its
+   time is the hand reading's.
+4. An automatic reading is set aside if the last check at or before its time failed, or the first at
+   or after its time did. This reaches across any number of days, but never to another sensor. It
+   doesn't alter which readings the checks compare.
+
+Hand readings are never set aside. **So an observer's slip sets a sound sensor aside, until it's
+corrected or withdrawn.**
+
+A reading that's set aside plays no part in its day's flow, gaps, flags or source, even if it's
+beyond the table. A `sensor_fault` day's source is `automatic`. A correction, a withdrawal or a
+changed rating can set readings aside or bring them back, on other days too, and every row that
+changes is listed as revised.
+
+`faults FOLDER` prints each failed check and each reading out of range, as of the folder's last
+saved run. Lines go by station, time and then fault, and times are in UTC-4.
+
+    station,time,fault,sensor_level,hand_level
+    obidos,2026-03-01T13:00:00-04:00,out_of_range,-9999.000,
+    obidos,2026-03-04T12:00:00-04:00,disagrees,5.000,6.000
+
+It needs no server or setting, and creates and changes nothing. It exits with 0, faults or none, or
+with 3 if the folder has no saved run or a damaged one. If its output can't be written, it exits
+with 101, or with 141 for a closed pipe.
 
 ## What the servers send
 Times are RFC 3339, with an offset. Lengths are in meters and flows in m³/s. Each is rounded to
@@ -70,18 +107,23 @@ and the change's number and station if they can be read, as in
 `change 58 (station obidos): level must be a number`.
 
 `GET $RATINGS_URL/stations` gives `{"stations": ["obidos"]}`, and
-`GET $RATINGS_URL/rating?station=obidos` gives all of that station's zeros and tables:
+`GET $RATINGS_URL/rating?station=obidos` gives all of that station's zeros, tables and sensors:
 
     {"zeros": [
       {"from": "2020-01-01T00:00:00-04:00", "until": "2026-03-10T12:00:00-04:00", "elevation": 10},
       {"from": "2026-03-10T12:00:00-04:00", "elevation": 8}],
      "tables": [
       {"from": "2020-01-01T00:00:00-04:00",
-       "points": [{"height": 10, "flow": 0}, {"height": 20, "flow": 1000}]}]}
+       "points": [{"height": 10, "flow": 0}, {"height": 20, "flow": 1000}]}],
+     "sensors": [
+      {"from": "2020-01-01T00:00:00-04:00", "lowest": -1, "highest": 15, "tolerance": 0.1}]}
 
 Each is in force from `from` until just before `until`, and periods can't overlap. A reading's height
 is its level plus the zero's elevation, and its flow is interpolated in a straight line between two
 points. A table needs two points or more, with heights that rise and flows that never fall.
+
+`sensors` may be left out. A sensor needs all three of its numbers, and none may be beyond 10,000
+either way. `lowest` can't exceed `highest`, and `tolerance` can't be negative.
 
 ## Limits
 - **The feed has to keep its promises.** It numbers its changes from 1, sends them in rising order,
@@ -93,8 +135,14 @@ points. A table needs two points or more, with heights that rise and flows that 
   - A change that's numbered 0 is never asked for. It's refused if it's sent anyway.
 
   In the first two cases, updates differ from a rebuild with no warning, until you run `rebuild`.
-- **Unknown fields are ignored,** and so is a misspelt `until`. A last zero or table with `to` in
-  its place stays in force forever.
+- **Unknown fields are ignored,** and so is a misspelt `until`. A last zero, table or sensor with
+  `to` in its place stays in force forever. A misspelt `sensors` leaves the station unchecked.
+- **A sensor is trusted until a check fails.** One that sticks after its last check gives plain
+  flows until the next, which revises them.
+- **A sensor's range has to cover the river's.** A real flood above `highest` is set aside and not
+  flagged, so its day's screened flow comes from the lower readings alone.
+- **The release before sensors can't read a folder that this one has saved,** and calls it damaged.
+  To go back, restore the folder too.
 - **A station's name needs one spelling,** on both servers, since names are compared byte by byte.
   "Ó" as one character and as an O with an accent make two stations, and a withdrawal under one
   does nothing to a reading under the other.
@@ -107,34 +155,45 @@ Proved, for every input. The proofs don't rule out a panic or running out of mem
 - **Converting.** A reading is converted with the zero and table in force when it was taken, to the
   nearest liter a second. It's flagged `no_zero` exactly when no zero is in force, and `no_table`
   exactly when only the table is missing.
+- **Setting readings aside.** A station's checks are just those that rules 2 and 3 give, and a
+  reading is set aside exactly when rule 1 or 4 says so. A day's row is the one that its other
+  readings give alone, with a screened label exactly when it has a flow and any was set aside. It's
+  `sensor_fault` exactly when all were. A day is never plain `good`, `fair` or `poor` if any of its
+  readings was set aside or was beyond its table. The next two points are about the readings that
+  are kept.
 - **Flags.** A day with a height beyond its table has no flow, and a day whose readings all convert
   has one. A flagged day shows the first of its readings' flags, in the order of the table above.
 - **The daily flow** is the time-weighted mean to the nearest liter a second, and is never outside
   its readings' least and greatest flows. `good`, `fair`, `poor` and the source are as described.
+- **Faults.** A station's faults are just its failed checks and its readings out of range. Each
+  reading that's set aside has one of its own, or a failed check of its sensor. `faults` takes them
+  from the saved state, uses no network and only reads files.
 - **The feed.** Each change on a page is applied once, in order and as it was sent, and changes just
   the reading that it names. A run that succeeds has reached a `latest` that the feed gave it, and
   hasn't mixed the pages of feeds with different names. It saves that place and name, and an update
   carries on from them.
-- **Updating gives the same rows as rebuilding.** The state that either command saves has just the
-  readings that stand in the feed at that point, and the rows that they give with the ratings that
-  were served. Any two such states at the same point, with the same ratings, have the same rows.
-  This takes it that the feed keeps its history and leaves no change out of a page, and that the
-  state.bin that's read is one that this release wrote from that feed. Those bytes are proved to
-  read back as the state that was saved.
+- **Updating gives the same rows and faults as rebuilding.** The state that either command saves has
+  just the readings that stand in the feed at that point, and the checks and rows that they give
+  with the ratings that were served. Any two such states at the same point, with the same ratings,
+  have the same rows and faults. This takes it that the feed keeps its history and leaves no change
+  out of a page, and that the state.bin that's read is one that this release wrote from that feed.
+  Those bytes are proved to read back as the state that was saved.
 - **The list of stations.** An update only succeeds if each station that had a flow in state.bin,
   and still has a reading, is on the list. So it never blanks a flow because its station is missing.
   A list that can be read is only refused for such a station.
 - **Recomputing.** An update carries on from the saved rows. A day is only worked out again if a
-  change altered its readings, or one of them has another zero or table. That happens once in a run,
-  and the count of recomputed days is the number that were really worked out.
-- **Revised days.** Both commands keep the earlier revisions. They add each published day that
-  changed or disappeared and each late day, once and with its true old and new values, and no other.
-  A day is late if its station has published that date or a later one that isn't in the future. The
-  old values are those in state.bin, which is ahead of flows.csv if the last run was cut short.
+  change altered its readings, or one of them has another zero or table, or has been set aside or
+  brought back. That happens once in a run, and the count of recomputed days is the number that were
+  really worked out.
+- **Revised days.** `update` and `rebuild` keep the earlier revisions. They add each published day
+  that changed or disappeared and each late day, once and with its true old and new values, and no
+  other. A day is late if its station has published that date or a later one that isn't in the
+  future. The old values are those in state.bin, which is ahead of flows.csv if the last run was cut
+  short.
 - **Publishing.** Nothing is saved unless both servers were read, and a run that fails on either
   changes no file. The state is saved first, then the revised days and then all of the flows in one
   save, all from that one state, and a failed save stops the rest. A run that succeeds has saved all
-  three. A flagged day's flow cell is blank.
+  three. The flow cell of a flagged or `sensor_fault` day is blank.
 
 Only tested, by examples, a plain model and simulated failures:
 - that the right addresses are requested, that their JSON is read correctly, and that a good answer
@@ -143,9 +202,12 @@ Only tested, by examples, a plain model and simulated failures:
   value gives. The proofs above begin with the rounded numbers;
 - that a day begins at midnight in Amazon Time, and that today's date comes from the clock, both
   for a revision and for what counts as the future;
+- that `faults` prints every station's faults, once each and in order, and how it writes them;
+- that a folder from the release before sensors carries on;
 - the files' names, the rest of writing the CSV, the summary line, and what a message says;
 - that a crash, a power cut or a second run at the same time loses nothing, and leaves flows.csv
   with one whole update.
 
 Checked on every run: the order of the feed, its name and whether it was rewound, the rules for
-zeros and tables above, the state's checksum, and that revised.csv keeps every line that it had.
+zeros, tables and sensors above, the state's checksum, and that revised.csv keeps every line that
+it had.
