@@ -1,10 +1,10 @@
 # Notes
 
 ## Open questions
-- Should a failed check set aside an automatic reading that has no zero? The ticket says that such
-  readings "take no part in checks", and also that any automatic reading next to a failed check is
-  set aside. For now it's never compared, but is set aside like any other, and then doesn't flag its
-  day `no_zero`.
+- Should a held day be listed if it had already been published? The release before this one
+  published today and future days, and a clock that's set back can undo the end of a day. The ticket
+  adds no line for a held day, but rule 6 lists every published day that changes or disappears. For
+  now rule 6 wins, for just those days: each is listed as removed, and again when it's back.
 
 ## Rules that must always hold
 1. Each reading uses the gauge zero and the table that were in force when it was taken.
@@ -27,6 +27,9 @@
 11. A reading is set aside only if it's automatic, and is out of its sensor's range or next to one
     of that sensor's failed checks. `faults` shows the cause.
 12. `faults` needs no server or setting, and creates and changes nothing.
+13. No run publishes a row for a day that hasn't ended.
+14. Holding a day back loses none of its readings. Once it has ended, its row is the one that they
+    all give.
 
 ## Other rules
 - If a hand reading and an automatic one have the same time, the mean uses the hand reading. Either
@@ -34,19 +37,21 @@
 - A day with several flags shows the first of `above_table`, `below_table`, `no_zero`, `no_table`.
 - A day's flow uses only its own readings. The time from midnight to its first, and from its last to
   midnight, count as gaps.
-- An automatic reading with no zero can still be out of range, since a range is one of levels.
+- An automatic reading with no zero can still be out of range, since a range is one of levels. It's
+  never compared, but a failed check sets it aside like any other, and it then doesn't flag its day.
 - Each entry in `sensors` is a sensor of its own, even if the next has the same numbers. A hand
   reading is only compared with an automatic one that was taken under the same entry.
 - A change of sensor only recomputes the days on which it sets a reading aside or brings one back.
-- The current day is published as far as it goes, and is listed as revised as it fills in. A reading
-  that's dated in the future is published like any other.
-- A day is filled in late if its station has already published that date or a later one. A date
-  that's still to come, by the machine's clock, doesn't count.
+- A run reads the clock once, when it has the folder and before it asks the servers. If midnight
+  passes while it runs, the next run publishes that day, and `revised_on` is the date when it began.
+- A day is filled in late if its station has already published that date or a later one, even one
+  that has since been removed. A date that's held back doesn't count.
 - Withdrawing a reading that isn't there does nothing. To correct a reading's time, the feed
   withdraws it and sends a new one.
 - A station with a published flow has to be listed while it has a reading on any day, even another
   one. A run that was cut short after it saved state.bin counts as having published, so an update
-  can finish a rebuild that retired a station. A screened flow is a published flow.
+  can finish a rebuild that retired a station. A screened flow is a published flow, and a held one
+  isn't.
 - A listed station that has no zeros is flagged `no_zero`. A 404 from either server is a failure.
 - Only the first unreadable change is reported. If its number can't be read, the message gives that
   of the change before it. A page that isn't JSON in UTF-8 is reported as a whole, though a NaN is
