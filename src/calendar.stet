@@ -13,6 +13,9 @@ pub fn moment(date: Date, since_midnight: SinceMidnight) -> Moment {
 
 pub fn date_of(instant: Moment) -> Date { time.date(instant + utc_offset) }
 
+// Whether a day is held back, given the first one that is, if any.
+pub fn is_held(date: Date, held_from: Date?) -> Bool { held_from is some(first) and date >= first }
+
 // RFC 3339 in Amazon Time. It's shifted first, since the calendar's last hours are beyond it in
 // UTC.
 pub fn format(instant: Moment) -> Text {

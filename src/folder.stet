@@ -3,14 +3,24 @@ import bytes { Bytes }
 import crc
 import error
 import io
+import time { Date }
+import ./calendar
 import ./feed
 import ./history { History }
-import ./ledger { Ledger }
+import ./ledger { Ledger, Rows }
 import ./report
 
 // This is all in one file, so a crash can't leave the rows at one place in the feed and the
 // position at another. The published files are only ever written from it.
-pub data State { position: feed.Position, ledger: Ledger, history: History }
+pub data State {
+  position: feed.Position,
+  ledger: Ledger,
+  history: History,
+  // The date of the run that saved this. The ledger has rows from then on, but they aren't
+  // published. Earlier releases held nothing back.
+  held_from: Date? = none,
+}
+
 pub State is Bytes { is_saved = true }
 
 // Whether it has the log's readings up to its position, and no row that they wouldn't give.
@@ -22,6 +32,12 @@ pub fn State.new() -> State {
   claim every log: List<feed.Entry> { result.follows(log) }
 
   State { position: feed.Position {}, ledger: Ledger.new(), history: History.new() }
+}
+
+pub fn State.published_rows(self) -> Rows {
+  var rows = @ledger.rows()
+  rows.retain((key, _) => not calendar.is_held(key.1, @held_from))
+  rows
 }
 
 const checksum_size = 4
@@ -83,7 +99,7 @@ pub fn publish(folder: Path, state: State) {
     io.save never failed and match io.save.calls.size {
       0 => contents == encode(state)
       1 => contents == report.revised(state.history.revisions).bytes
-      else => contents == report.flows(state.ledger.rows()).bytes
+      else => contents == report.flows(state.published_rows()).bytes
     }
   }
 
@@ -108,7 +124,7 @@ pub fn publish(folder: Path, state: State) {
 
   io.save("{folder}/state.bin", encode(state))
   io.save(path, revised)
-  io.save("{folder}/flows.csv", report.flows(state.ledger.rows()))
+  io.save("{folder}/flows.csv", report.flows(state.published_rows()))
 }
 
 // Saved rows are trusted and not recomputed, so a checksum has to catch any damage to them.

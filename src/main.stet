@@ -162,7 +162,13 @@ fn run(mode: Mode, path: Path) {
   claim before folder.publish(_, state) {
     last folder.load returned saved
       and last calendar.date_of returned today
-      and is_recorded(saved.history, state.history, saved.ledger.rows(), state.ledger.rows(), today)
+      and is_recorded(
+        saved.history,
+        state.history,
+        saved.published_rows(),
+        state.published_rows(),
+        today,
+      )
   }
 
   // An update never blanks a published flow because its station is missing from the list.
@@ -199,11 +205,16 @@ fn run(mode: Mode, path: Path) {
   _lock = folder.lock(path) catch e { fail Failure.folder("{e}") }
   var state = folder.load(path) catch e { fail Failure.folder("{e}") }
 
-  before = state.ledger.rows()
+  // This comes after the wait for the lock, and before the feed is read. So a day is only published
+  // from what the feed held once it had ended.
+  today = calendar.date_of(Clock.now())
+
+  before = state.published_rows()
   if mode is :rebuild { state = State { ..State.new(), history: state.history } }
   recomputed = catch_up(servers, edit state)
-  after = state.ledger.rows()
-  revised = state.history.record(before, after, calendar.date_of(Clock.now()))
+  state.held_from = today
+  after = state.published_rows()
+  revised = state.history.record(before, after, today)
 
   folder.publish(path, state) catch e { fail Failure.folder("{e}") }
   Console.print("days: {after.size}, recomputed: {recomputed}, revised: {revised}")
