@@ -34,6 +34,10 @@ pub fn State.new() -> State {
   State { position: feed.Position {}, ledger: Ledger.new(), history: History.new() }
 }
 
+pub spec fn State.has_published_flow(self, id: Text, date: Date) -> Bool {
+  not calendar.is_held(date, @held_from) and @ledger.has_flow_on(id, date)
+}
+
 pub fn State.published_rows(self) -> Rows {
   var rows = @ledger.rows()
   rows.retain((key, _) => not calendar.is_held(key.1, @held_from))

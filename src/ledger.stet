@@ -64,12 +64,14 @@ pub spec fn Ledger.has_flow_on(self, id: Text, date: Date) -> Bool {
   @row_on(id, date)?.outcome is some(:flow(_, _))
 }
 
-pub fn Ledger.ids_with_flows(self) -> List<Text> {
+pub fn Ledger.ids_with_flows(self, held_from: Date?) -> List<Text> {
   claim every id: Text {
-    result.has(id) == any date: Date { @has_flow_on(id, date) }
+    result.has(id) == any date: Date {
+      not calendar.is_held(date, held_from) and @has_flow_on(id, date)
+    }
   }
 
-  @stations.keys().filter(id => @stations[id].has_flows())
+  @stations.keys().filter(id => @stations[id].has_flows(held_from))
 }
 
 pub fn Ledger.has_readings(self, id: Text) -> Bool {

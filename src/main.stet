@@ -61,7 +61,7 @@ fn catch_up(servers: Servers, edit state: State) -> Int {
   claim identical(state.history, (old state).history)
   claim if succeeds { result == daily.row.calls.size }
 
-  // It only succeeds if each station that had a flow, and still has a reading, is on the list.
+  // It only succeeds if each station that had published a flow, and still has a reading, is listed.
   claim every served: Map<Text, Rating>, id: Text {
     if succeeds and rating_server.was_served(served) and must_be_listed(old state, state, id) {
       served.has(id)
@@ -77,7 +77,7 @@ fn catch_up(servers: Servers, edit state: State) -> Int {
 
   // This comes first, since a change clears its day's row. A rebuild begins with no rows, so it
   // accepts any list.
-  had_flows = state.ledger.ids_with_flows()
+  had_flows = state.ledger.ids_with_flows(state.held_from)
 
   state.position = servers.levels.follow(state.position, edit state.ledger) catch e {
     fail match e {
@@ -106,7 +106,7 @@ fn catch_up(servers: Servers, edit state: State) -> Int {
 }
 
 spec fn must_be_listed(was: State, now: State, id: Text) -> Bool {
-  (any date: Date { was.ledger.has_flow_on(id, date) })
+  (any date: Date { was.has_published_flow(id, date) })
     and any date: Date { not now.ledger.readings_on(id, date).is_empty() }
 }
 
@@ -177,7 +177,7 @@ fn run(mode: Mode, path: Path) {
       or (last folder.load returned saved and every served: Map<Text, Rating> {
         if rating_server.was_served(served) {
           every id: Text, date: Date {
-            if saved.ledger.has_flow_on(id, date) and state.ledger.row_on(id, date) is not none {
+            if saved.has_published_flow(id, date) and state.ledger.row_on(id, date) is not none {
               served.has(id)
             }
           }

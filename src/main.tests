@@ -964,6 +964,31 @@ test "a week of hourly runs with no correction revises nothing" {
   })
 }
 
+test "a station needn't be listed until one of its flows has been published" {
+  with_servers(() => {
+    list_sensor()
+    read_by_sensor("03-03T12:00", 5)
+    expect run_at("03-03T13:00") == summary(0, 1, 0)
+    Peers.drop_rating("obidos")
+    (now, days) = each(("03-03T14:00", 0), ("03-04T00:00", 1))
+    expect run_at(now) == summary(days, 1, 0)
+
+    list_sensor()
+    expect run_at("03-04T01:00") == summary(1, 1, days)
+    Peers.drop_rating("obidos")
+    expect run_at("03-04T02:00").exit_code == 1 and published_rows() == [sound_day]
+  })
+}
+
+test "a station with published flows has to be listed even if its only reading is held" {
+  with_servers(() => {
+    hold_the_third()
+    for day in [1, 2] { read_by_sensor("03-0{day}T12:00", none) }
+    Peers.drop_rating("obidos")
+    expect run_at("03-03T14:00").exit_code == 1
+  })
+}
+
 test "a run that reads the feed before midnight leaves that day to the next one" {
   with_servers(() => {
     hold_the_third()

@@ -1,7 +1,7 @@
 // One station's days. Each keeps its row until a correction makes it stale.
 import bytes { Bytes }
 import time { Date }
-import ./calendar { LocalTime }
+import ./calendar { LocalTime, is_held }
 import ./daily { Row }
 import ./rating { Meters, Rating, have_same_in_force }
 import ./readings { Reading, Readings, Source, is_in_order, is_revision }
@@ -118,10 +118,13 @@ pub fn Station.new() -> Station {
   Station { rating: Rating.empty(), days: Map() }
 }
 
-pub fn Station.has_flows(self) -> Bool {
-  claim result == any date: Date { @row_on(date)?.outcome is some(:flow(_, _)) }
+// Whether a day that isn't held back has a flow.
+pub fn Station.has_flows(self, held_from: Date?) -> Bool {
+  claim result == any date: Date {
+    not is_held(date, held_from) and @row_on(date)?.outcome is some(:flow(_, _))
+  }
 
-  @days.any((_, day) => day.row?.outcome is some(:flow(_, _)))
+  @days.any((date, day) => not is_held(date, held_from) and day.row?.outcome is some(:flow(_, _)))
 }
 
 // A day whose last reading was withdrawn is still there until the next refresh.
