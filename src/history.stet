@@ -12,8 +12,8 @@ pub data Revision { made_on: Date, days: List<RevisedDay> }
 
 pub type History {
   pub readonly revisions: List<Revision>,
-  // The last date that each station has ever published, apart from those that were still to come. A
-  // day after it is news, and not a revision. An earlier release may have saved a future date here.
+  // The last date that each station has ever published, apart from those that are held back. A day
+  // after it is news, and not a revision. An earlier release may have saved a held date here.
   published_through: Map<Text, Date>,
 }
 
@@ -28,7 +28,9 @@ pub fn History.record(edit self, before: Rows, after: Rows, today: Date) -> Size
   claim result
     == if @revisions == old @revisions { 0 } else { @revisions[@revisions.size - 1].days.size }
 
-  // The old rows may have dates that have come since they were published.
+  // The old rows may have dates that have ended since they were published. So may the removed ones,
+  // if they were taken away to be held back.
+  advance(edit @published_through, removed_rows(@revisions), today)
   advance(edit @published_through, before, today)
   days = changed_days(before, after) + late_days(before, after, @published_through, today)
   advance(edit @published_through, after, today)
@@ -36,8 +38,18 @@ pub fn History.record(edit self, before: Rows, after: Rows, today: Date) -> Size
   days.size
 }
 
-// A date that's still to come can only be a mistake, so it says nothing of how far a station has
-// got.
+fn removed_rows(revisions: [Revision]) -> Rows {
+  var rows = Rows()
+  for revision in revisions {
+    for day in revision.days {
+      if day.after is none and day.before is some(row) { rows[(day.station, day.date)] = row }
+    }
+  }
+
+  rows
+}
+
+// A date that hasn't ended says nothing of how far a station has got.
 fn advance(edit published_through: Map<Text, Date>, rows: Rows, today: Date) {
   claim every id: Text, date: Date {
     is_reached(published_through, today, id, date)
@@ -48,13 +60,13 @@ fn advance(edit published_through: Map<Text, Date>, rows: Rows, today: Date) {
     invariant every other: Text, day: Date {
       is_reached(published_through, today, other, day)
         == (is_reached(old published_through, today, other, day) or any key, _ in rows {
-          not _rest.has(key) and key.0 == other and day <= key.1 <= today
+          not _rest.has(key) and key.0 == other and day <= key.1 < today
         })
     }
 
-    if date > today { continue }
+    if date >= today { continue }
     edit last = published_through.get_or_insert(id, date)
-    if not date <= last <= today { last = date }
+    if not date <= last < today { last = date }
   }
 }
 
@@ -92,10 +104,10 @@ pub spec fn is_recorded(
 }
 
 spec fn is_reached(published_through: Map<Text, Date>, today: Date, id: Text, date: Date) -> Bool {
-  published_through.get(id) is some(last) and date <= last <= today
+  published_through.get(id) is some(last) and date <= last < today
 }
 
-// Whether the station has published this date or a later one that isn't in the future, either in
+// Whether the station has published this date or a later one that has ended, either in
 // these rows or before them.
 spec fn is_late(
   published_through: Map<Text, Date>,
@@ -105,7 +117,7 @@ spec fn is_late(
   date: Date,
 ) -> Bool {
   is_reached(published_through, today, id, date)
-    or any key, _ in rows { key.0 == id and date <= key.1 <= today }
+    or any key, _ in rows { key.0 == id and date <= key.1 < today }
 }
 
 // Whether the list has every published day that changed or disappeared and every late one, once
@@ -187,7 +199,7 @@ fn late_days(before: Rows, after: Rows, reached: Map<Text, Date>, today: Date) -
   for key, row in after {
     invariant every day in days { not _rest.has((day.station, day.date)) }
 
-    if not before.has(key) and reached.get(key.0) is some(last) and key.1 <= last <= today {
+    if not before.has(key) and reached.get(key.0) is some(last) and key.1 <= last < today {
       days.push(RevisedDay { station: key.0, date: key.1, before: none, after: row })
     }
   }

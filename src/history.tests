@@ -27,19 +27,19 @@ test "a day far in the future is listed when it's withdrawn, and makes no new da
   expect history.listed([], [march(1)]).is_empty()
 }
 
-test "a published day makes earlier ones late once its date has come" {
+test "a published day makes earlier ones late once it has ended" {
   var history = History.new()
   expect history.listed([], [march(10)], today: march(8)).is_empty()
   expect history.listed([march(10)], [march(8), march(10)], today: march(9)).is_empty()
-  expect history.listed([march(8), march(10)], [march(8), march(9), march(10)], today: march(10))
+  expect history.listed([march(8), march(10)], [march(8), march(9), march(10)], today: march(11))
     == [march(9)]
 }
 
-test "a day that was published early, and removed once it had come, is listed when it's back" {
+test "a day that was published early, and then removed, is listed when it's back" {
   var history = History.new()
   expect history.listed([], [march(10)], today: march(9)).is_empty()
-  expect history.listed([march(10)], [], today: march(10)) == [march(10)]
-  expect history.listed([], [march(10)], today: march(10)) == [march(10)]
+  expect history.listed([march(10)], [], today: march(each(9, 10, 11))) == [march(10)]
+  expect history.listed([], [march(10)], today: march(11)) == [march(10)]
 }
 
 test "a future date that an earlier release saved gives way to the days that are published" {

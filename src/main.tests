@@ -1000,6 +1000,75 @@ test "a run that reads the feed before midnight leaves that day to the next one"
   })
 }
 
+// ## Held days that had already been published
+
+// The last release that held nothing back saved this at 13:00 on March 3.
+const unheld_state_base64 = """
+  g67LRd3w8oK0xkneYkZvYmlkb3MZI1BgghDNK9NEbWFpbgOBmkdiRm9iaWRvc4MbJNPK2eJmGSFQgnVZO5+CCIEv6sJdqxog
+  oQfAYFjAP0KBelShAxcyRHzYxsA/QhmIExwAsOsOChkjUIJ1WTufggiBL+rCXasaIKEHwGBYwD9CgXpUoQMXMkR82MbAP0IZ
+  iBMcALDrDgoZgIOCdVk7n4IIgS/qwl2rGiChB8BgWMA/QoF6VKEDFzJEfNjGwD9CGYgTHACw6w4KYIMYL00vT1GhA7gVjC/6
+  mx4A0EgcDJsFGRAn4KEDuBX6m1PbHgDQSBwMmwXgogL/bl2rGRAnABkgThpAQg+hBbgVCyM6XqaF+pseANBIHAybBTnnAxhk
+  GZg64GwlRZo=
+  """
+
+// That run published the 1st, the 3rd and a day in 2062, each from one reading of 5.
+fn restore_unheld_folder() {
+  saved = codec.from_base64(unheld_state_base64.replace("\n", "")) else panic("it's base64")
+  write_file("out/state.bin", saved)
+  list_sensor()
+  for day in [1, 3] { read_by_sensor("03-0{day}T12:00", 5) }
+  read_in_2062(5)
+}
+
+test "a held day that an earlier release published is listed as it goes, and as it comes back" {
+  with_servers(() => {
+    restore_unheld_folder()
+    (command, recomputed) = each(("update", 0), ("rebuild", 3))
+    expect run_at("03-03T14:00", command) == summary(1, recomputed, 2)
+    expect lines_of("out/flows.csv") == ["obidos,2026-03-01,{sound_day}"]
+
+    // While they're held, their changes aren't listed and they make no earlier day late.
+    read_by_sensor("03-02T12:00", 5)
+    read_by_sensor("03-03T18:00", 7)
+    read_in_2062(none)
+    expect run_at("03-03T19:00") == summary(2, 2, 0)
+
+    expect run_at("03-04T00:00") == summary(3, 0, 1)
+    expect lines_of("out/revised.csv") == [
+      "1,2026-03-03,obidos,2026-03-03,{sound_day},,,",
+      "1,2026-03-03,obidos,2062-03-03,{sound_day},,,",
+      "2,2026-03-04,obidos,2026-03-03,,,,575.000,fair,automatic",
+    ]
+  })
+}
+
+test "a day that an earlier release published in part is revised if it has ended since" {
+  with_servers(() => {
+    restore_unheld_folder()
+    read_by_sensor("03-03T18:00", 7)
+    expect run_at("03-04T00:00") == summary(2, 1, 2)
+    expect lines_of("out/revised.csv") == [
+      "1,2026-03-04,obidos,2026-03-03,{sound_day},575.000,fair,automatic",
+      "1,2026-03-04,obidos,2062-03-03,{sound_day},,,",
+    ]
+  })
+}
+
+test "a clock that's set back holds published days again, and they're listed both ways" {
+  with_servers(() => {
+    hold_the_third()
+    expect run_at("03-04T00:00") == summary(3, 0, 0)
+    expect run_at("03-02T12:00") == summary(1, 0, 2) and published_rows() == [sound_day]
+    expect run_at("03-04T01:00") == summary(3, 0, 2)
+    expect lines_of("out/revised.csv") == [
+      "1,2026-03-02,obidos,2026-03-02,{sound_day},,,",
+      "1,2026-03-02,obidos,2026-03-03,{sound_day},,,",
+      "2,2026-03-04,obidos,2026-03-02,,,,{sound_day}",
+      "2,2026-03-04,obidos,2026-03-03,,,,{sound_day}",
+    ]
+  })
+}
+
 // ## Folders from before there were sensors
 
 // The release before sensors saved this after both runs of `publish_failed_check`.
