@@ -10,7 +10,7 @@ import server/scenarios {
 }
 import time
 import ./helpers { Noise, at, sample_rating_json }
-import ./model { Lag, Level, Model, Shift, Site, Slot, Survey, Tick }
+import ./model { Lag, Level, Model, Shift, Site, Slot, Survey, Tick, Today }
 import ./rating
 
 with scenarios
@@ -1368,6 +1368,7 @@ test "faults that are listed during an update are those from before it or after 
 // `correct` and `read_again` pick one of the readings that stand, since a random slot would seldom
 // have one. `read_again` takes another reading at the same moment, in the other way, and
 // `read_nearby` does so in the same tick or the next one either way, so that it's often a check.
+// `next_day` updates on both sides of a midnight, and `set_day` may put the clock back.
 type Step =
   | read(Slot, Level)
   | read_all_day(Site, Level, List<Lag>)
@@ -1375,6 +1376,8 @@ type Step =
   | read_nearby(pick: u8, Shift, Lag, Level)
   | correct(pick: u8, Level?)
   | survey(Site, Survey?)
+  | next_day
+  | set_day(Today)
   | update
   | rebuild
 
@@ -1406,6 +1409,11 @@ fn World.send_survey(edit self, site: Site, survey: Survey?) {
   }
 }
 
+fn World.set_day(edit self, today: Today) {
+  @now.today = today
+  set_clock(at("03-0{today}T00:00"))
+}
+
 fn World.standing(self, pick: u8) -> Slot? {
   if @now.levels.is_empty() { none } else { @now.levels.keys()[Int(pick) % @now.levels.size] }
 }
@@ -1429,10 +1437,12 @@ fn World.update_and_compare(edit self) -> Bool {
 fn World.rebuild_and_compare(edit self) { @run_and_compare("rebuild out", @now.rows().size) }
 
 fn World.run_and_compare(edit self, command: Str, recomputed: Int) {
-  rows = @now.rows()
+  rows = @now.published_rows()
   lines = @now.revised(@updated, @published_days)
   if not lines.is_empty() { @revision_count += 1 }
-  for line in lines { @revised.push("{@revision_count},2027-03-01,{line}") }
+  for line in lines {
+    @revised.push("{@revision_count},2026-03-0{@now.today},{line}")
+  }
 
   expect run_command(command) == summary(rows.size, recomputed, lines.size)
   expect lines_of("out/flows.csv") == rows.map((day, row) => "{day},{row}")
@@ -1451,6 +1461,7 @@ test "every update matches the model, and the last matches a rebuild" (
   set_time_limit(120s)
   with_servers(() => {
     var world = World {}
+    world.set_day(each(1, 4))
     expect world.update_and_compare()
     for site in Site.all { world.send_survey(site, first_survey) }
 
@@ -1472,6 +1483,12 @@ test "every update matches the model, and the last matches a rebuild" (
           world.send_level(slot, level)
         }
         :survey(site, survey) => world.send_survey(site, survey)
+        :next_day => if Today.of(world.now.today + 1) is some(tomorrow) {
+          _ = world.update_and_compare()
+          world.set_day(tomorrow)
+          _ = world.update_and_compare()
+        }
+        :set_day(today) => world.set_day(today)
         :update => { _ = world.update_and_compare() }
         :rebuild => world.rebuild_and_compare()
       }
@@ -1487,5 +1504,9 @@ test "every update matches the model, and the last matches a rebuild" (
     expect read_file("fresh/flows.csv") == read_file("out/flows.csv")
     expect listed_faults("fresh") == listed_faults()
     expect run_command("rebuild out").stdout.ends_with("revised: 0\n")
+
+    // Whatever is still held back comes out in full.
+    world.set_day(4)
+    expect world.update_and_compare()
   })
 }

@@ -52,7 +52,14 @@ pub data Survey {
   sensors: Sensors,
 }
 
-pub data Model { levels: Map<Slot, Level> = Map(), surveys: Map<Site, Survey> = Map() }
+// The day of March on the machine's clock. By the 4th, all three days have ended.
+pub type Today = Int where 1 <= it <= 4
+
+pub data Model {
+  levels: Map<Slot, Level> = Map(),
+  surveys: Map<Site, Survey> = Map(),
+  today: Today = 4,
+}
 
 pub fn Slot.time(self) -> Int { 7200 * @tick + @lag.seconds }
 
@@ -283,10 +290,17 @@ pub fn Model.rows(self) -> Map<Text, Text> {
   rows
 }
 
+fn Model.has_ended(self, day: Str) -> Bool { day.last_bytes(2) < @today.zero_pad(2) }
+
+pub fn Model.published_rows(self) -> Map<Text, Text> {
+  Map.of_pairs(@rows().map((day, row) => (day, row)).filter(((day, _)) => @has_ended(day)))
+}
+
 // The stations that had a flow in `published`, still have a reading, and aren't on the list.
 pub fn Model.missing_from_list(self, published: Model) -> List<Site> {
   Site.all.filter(site => {
-    published.rows().any((day, row) => day.starts_with(site.name) and not row.starts_with(","))
+    published.published_rows()
+        .any((day, row) => day.starts_with(site.name) and not row.starts_with(","))
       and @levels.keys().any(slot => slot.site == site)
       and not @surveys.has(site)
   })
@@ -309,13 +323,16 @@ pub fn Model.affected_days(self, before: Model, corrected: Set<Text>) -> Set<Tex
 // The lines that going from `before` to these rows adds to the list of revised days, without their
 // number and date. `published` has each day that has ever been published.
 pub fn Model.revised(self, before: Model, published: Set<Text>) -> List<Text> {
-  (was, now) = (before.rows(), @rows())
+  (was, now) = (before.published_rows(), @published_rows())
   var lines = List<Text>()
   for site in Site.all {
     for number in 1..=3 {
       day = "{site.name},2026-03-0{number}"
-      is_reached = published.any(other => other.starts_with(site.name) and other >= day)
-      if is_reached and was.get(day) != now.get(day) {
+      is_reached = published.any(other => {
+        other.starts_with(site.name) and other >= day and @has_ended(other)
+      })
+
+      if (was.has(day) or is_reached) and was.get(day) != now.get(day) {
         lines.push("{day},{was.get(day) else ",,"},{now.get(day) else ",,"}")
       }
     }
