@@ -2,6 +2,7 @@
 # Runs the built program, $PROGRAM, over a real socket on about 700,000 readings. To try more, set
 # STATIONS and DAYS.
 import csv
+import datetime
 import os
 import pathlib
 import subprocess
@@ -79,6 +80,14 @@ assert run("faults", "out") == faults
 assert run("rebuild", "fresh") == summary(stations * days, 0)
 assert pathlib.Path("fresh/flows.csv").read_bytes() == pathlib.Path("out/flows.csv").read_bytes()
 assert run("faults", "fresh") == faults
+
+# By the real clock, yesterday has ended and tomorrow hasn't, even if midnight passes meanwhile.
+now = datetime.datetime.now(servers.START.tzinfo)
+yesterday, tomorrow = now - datetime.timedelta(days=1), now + datetime.timedelta(days=1)
+for taken in [yesterday, tomorrow]:
+    network.corrections.append({**sensed, "time": taken.isoformat()})
+assert run("update", "out") == f"days: {stations * days + 1}, recomputed: 2, revised: 0\n"
+assert max(row["date"] for row in rows("out/flows.csv")) == yesterday.date().isoformat()
 
 # It needs no setting, and doesn't create the folder that it's given.
 command = [os.environ["PROGRAM"], "faults"]
