@@ -11,7 +11,21 @@ pub fn moment(date: Date, since_midnight: SinceMidnight) -> Moment {
   Moment.epoch() + 24h * date.day_number() + since_midnight - utc_offset
 }
 
-pub fn date_of(instant: Moment) -> Date { time.date(instant + utc_offset) }
+// Whether the midnight that ends this day has come.
+pub spec fn has_ended(date: Date, now: Moment) -> Bool { moment(date, 0s) + 24h <= now }
+
+pub fn date_of(instant: Moment) -> Date {
+  // The earlier days are just those that have ended, though no date comes after the year 9999.
+  claim every date: Date {
+    if date < result { has_ended(date, instant) }
+  }
+
+  claim every date: Date {
+    if has_ended(date, instant) and date.year < 9999 { date < result }
+  }
+
+  time.date(instant + utc_offset)
+}
 
 // Whether a day is held back, given the first one that is, if any.
 pub fn is_held(date: Date, held_from: Date?) -> Bool { held_from is some(first) and date >= first }

@@ -39,6 +39,11 @@ pub spec fn State.has_published_flow(self, id: Text, date: Date) -> Bool {
 }
 
 pub fn State.published_rows(self) -> Rows {
+  claim every id: Text, date: Date {
+    result.get((id, date))
+      == if calendar.is_held(date, @held_from) { none } else { @ledger.row_on(id, date) }
+  }
+
   var rows = @ledger.rows()
   rows.retain((key, _) => not calendar.is_held(key.1, @held_from))
   rows

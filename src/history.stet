@@ -28,6 +28,20 @@ pub fn History.record(edit self, before: Rows, after: Rows, today: Date) -> Size
   claim result
     == if @revisions == old @revisions { 0 } else { @revisions[@revisions.size - 1].days.size }
 
+  // A day that's held back is only listed if it had been published, and one that was listed as
+  // removed never comes back unseen.
+  claim if result > 0 {
+    every day in @revisions[@revisions.size - 1].days {
+      day.date < today or before.has((day.station, day.date))
+    }
+  }
+
+  claim every key, _ in after {
+    if key.1 < today and not before.has(key) and was_removed(old @revisions, key) {
+      result > 0 and is_on(@revisions[@revisions.size - 1].days, key)
+    }
+  }
+
   // The old rows may have dates that have ended since they were published. So may the removed ones,
   // if they were taken away to be held back.
   advance(edit @published_through, removed_rows(@revisions), today)
@@ -39,6 +53,8 @@ pub fn History.record(edit self, before: Rows, after: Rows, today: Date) -> Size
 }
 
 fn removed_rows(revisions: [Revision]) -> Rows {
+  claim every key: (Text, Date) { result.has(key) == was_removed(revisions, key) }
+
   var rows = Rows()
   for revision in revisions {
     for day in revision.days {
@@ -49,11 +65,21 @@ fn removed_rows(revisions: [Revision]) -> Rows {
   rows
 }
 
+spec fn was_removed(revisions: [Revision], key: (Text, Date)) -> Bool {
+  any revision in revisions {
+    any day in revision.days { is_removal(day, key) }
+  }
+}
+
+spec fn is_removal(day: RevisedDay, key: (Text, Date)) -> Bool {
+  (day.station, day.date) == key and day.before is not none and day.after is none
+}
+
 // A date that hasn't ended says nothing of how far a station has got.
 fn advance(edit published_through: Map<Text, Date>, rows: Rows, today: Date) {
   claim every id: Text, date: Date {
     is_reached(published_through, today, id, date)
-      == is_late(old published_through, rows, today, id, date)
+      == (is_reached(old published_through, today, id, date) or reaches(rows, today, id, date))
   }
 
   for (id, date), _ in rows {
@@ -80,24 +106,17 @@ pub spec fn is_recorded(
   today: Date,
 ) -> Bool {
   is_listed = if now.revisions == was.revisions {
-    lists_changes([], before, after, was.published_through, today)
+    lists_changes([], before, after, was, today)
   } else {
     now.revisions.size == was.revisions.size + 1
       and now.revisions[..was.revisions.size] == was.revisions
       and not now.revisions[was.revisions.size].days.is_empty()
-      and lists_changes(
-        now.revisions[was.revisions.size].days,
-        before,
-        after,
-        was.published_through,
-        today,
-      )
+      and lists_changes(now.revisions[was.revisions.size].days, before, after, was, today)
   }
 
   is_advanced = every id: Text, date: Date {
     is_reached(now.published_through, today, id, date)
-      == (is_late(was.published_through, before, today, id, date)
-        or is_late(was.published_through, after, today, id, date))
+      == (is_late(was, before, today, id, date) or reaches(after, today, id, date))
   }
 
   is_listed and is_advanced
@@ -107,17 +126,18 @@ spec fn is_reached(published_through: Map<Text, Date>, today: Date, id: Text, da
   published_through.get(id) is some(last) and date <= last < today
 }
 
+spec fn reaches(rows: Rows, today: Date, id: Text, date: Date) -> Bool {
+  any key, _ in rows { key.0 == id and date <= key.1 < today }
+}
+
 // Whether the station has published this date or a later one that has ended, either in
 // these rows or before them.
-spec fn is_late(
-  published_through: Map<Text, Date>,
-  rows: Rows,
-  today: Date,
-  id: Text,
-  date: Date,
-) -> Bool {
-  is_reached(published_through, today, id, date)
-    or any key, _ in rows { key.0 == id and date <= key.1 < today }
+spec fn is_late(history: History, rows: Rows, today: Date, id: Text, date: Date) -> Bool {
+  is_reached(history.published_through, today, id, date)
+    or reaches(rows, today, id, date)
+    or any later: Date {
+      date <= later < today and was_removed(history.revisions, (id, later))
+    }
 }
 
 // Whether the list has every published day that changed or disappeared and every late one, once
@@ -126,21 +146,18 @@ spec fn lists_changes(
   days: [RevisedDay],
   before: Rows,
   after: Rows,
-  published_through: Map<Text, Date>,
+  history: History,
   today: Date,
 ) -> Bool {
   is_complete = every key, row in before { after.get(key) == row or is_on(days, key) }
 
   has_late_days = every key, _ in after {
-    if not before.has(key) and is_late(published_through, before, today, key.0, key.1) {
-      is_on(days, key)
-    }
+    if not before.has(key) and is_late(history, before, today, key.0, key.1) { is_on(days, key) }
   }
 
   is_truthful = every day in days {
     is_true_change(day, before, after)
-      and (day.before is not none
-        or is_late(published_through, before, today, day.station, day.date))
+      and (day.before is not none or is_late(history, before, today, day.station, day.date))
   }
 
   is_complete and has_late_days and is_truthful and has_no_repeats(days)

@@ -158,6 +158,24 @@ fn run(mode: Mode, path: Path) {
     }
   }
 
+  // No row is published for a day that hasn't ended.
+  claim before folder.publish(_, state) {
+    last calendar.date_of(now) returned _
+      and every key, _ in state.published_rows() { calendar.has_ended(key.1, now) }
+  }
+
+  // Every day before today is published, with the row that all of its readings give.
+  claim before folder.publish(_, state) {
+    last calendar.date_of returned today and every id: Text, date: Date {
+      if date < today {
+        state.published_rows().get((id, date)) == state.ledger.row_on(id, date)
+      }
+    }
+  }
+
+  // The clock is read once the folder is locked, and before the feed.
+  claim before calendar.date_of(_) { folder.lock returned _ and feed.Feed.follow never called }
+
   // The list of revised days is kept, and gets the changes from the saved rows to the new ones.
   claim before folder.publish(_, state) {
     last folder.load returned saved
@@ -286,6 +304,10 @@ pub proof fn updating_matches_rebuilding(
   require is_up_to_date(updated, log, ratings), is_up_to_date(rebuilt, log, ratings)
   require updated.position.sequence == rebuilt.position.sequence
   claim updated.ledger.rows() == rebuilt.ledger.rows()
+  claim if updated.held_from == rebuilt.held_from {
+    updated.published_rows() == rebuilt.published_rows()
+  }
+
   claim every id: Text, fault: Fault {
     updated.ledger.has_fault(id, fault) == rebuilt.ledger.has_fault(id, fault)
   }
