@@ -23,13 +23,22 @@ something unusable, 2 for a wrong argument or setting, and 3 for a problem with 
 isn't on the rating server's list. `rebuild` accepts any list, so it's the way to retire a station.
 Its days are then flagged `no_zero`, like those of any other station that isn't listed.
 
+In the summary, `days` counts the published rows, and `recomputed` includes days that are held back.
+
 The whole record is held in memory. With 14 million readings (40 stations for 10 years), an update
 took 2 s, or 3 s with a sensor at each station and two checks a day. No run needed more than 700 MB.
 
 ## What it publishes
-**flows.csv** has a line for each station and day that has readings: `station`, `date`, `flow_m3s`,
-`quality` and `source` (`automatic`, `manual` or `mixed`). Days are in Amazon Time (UTC-4). The flow
-is the mean of the readings' flows, each weighted by the part of the day that's nearest to it.
+**A day appears once it has ended,** at midnight in Amazon Time (UTC-4) by the machine's clock. The
+first `update` or `rebuild` after that publishes it, even if the servers have nothing new. That's
+news, and only a change after that is a revision. Today and any later day are held back, with or
+without a flow. They have no row, aren't listed as revised, and make no earlier day late. Their
+readings are kept and take part in checks at once, so they can revise earlier days, and `faults`
+shows them.
+
+**flows.csv** has a line for each station and ended day that has readings: `station`, `date`,
+`flow_m3s`, `quality` and `source` (`automatic`, `manual` or `mixed`). The flow is the mean of the
+readings' flows, each weighted by the part of the day that's nearest to it.
 
 | Quality | Meaning | Has a flow |
 |-|-|-|
@@ -47,7 +56,9 @@ in late, with its old and new values. It only grows. Each run that revises somet
 run refuses to overwrite lines that it didn't write.
 
 **state.bin** is the program's own, and needn't be published. Back up and restore the whole
-folder together. A folder from before there were sensors carries on without a rebuild.
+folder together. A folder from an earlier release carries on without a rebuild. If that release had
+published a day that still hasn't ended, the first run takes it out and lists it as removed, and
+it's listed again when it's back.
 
 ## Checking the sensors
 If a station's rating lists sensors, each is judged alone, by the readings that were taken while it
@@ -62,7 +73,7 @@ was in force. A reading with no sensor in force always counts.
    time is the hand reading's.
 4. An automatic reading is set aside if the last check at or before its time failed, or the first at
    or after its time did. This reaches across any number of days, but never to another sensor. It
-   doesn't alter which readings the checks compare.
+   doesn't alter which readings the checks compare. It applies to a reading with no zero too.
 
 Hand readings are never set aside. **So an observer's slip sets a sound sensor aside, until it's
 corrected or withdrawn.**
@@ -141,8 +152,10 @@ either way. `lowest` can't exceed `highest`, and `tolerance` can't be negative.
   flows until the next, which revises them.
 - **A sensor's range has to cover the river's.** A real flood above `highest` is set aside and not
   flagged, so its day's screened flow comes from the lower readings alone.
-- **The release before sensors can't read a folder that this one has saved,** and calls it damaged.
-  To go back, restore the folder too.
+- **The machine's clock is trusted.** One that's ahead publishes a day early. One that's set back
+  past midnight takes published days out again. They're listed as removed, and when they're back.
+- **Earlier releases can't read a folder that this one has saved,** and call it damaged. To go back,
+  restore the folder too.
 - **A station's name needs one spelling,** on both servers, since names are compared byte by byte.
   "Ó" as one character and as an O with an accent make two stations, and a withdrawal under one
   does nothing to a reading under the other.
@@ -178,18 +191,21 @@ Proved, for every input. The proofs don't rule out a panic or running out of mem
   have the same rows and faults. This takes it that the feed keeps its history and leaves no change
   out of a page, and that the state.bin that's read is one that this release wrote from that feed.
   Those bytes are proved to read back as the state that was saved.
-- **The list of stations.** An update only succeeds if each station that had a flow in state.bin,
-  and still has a reading, is on the list. So it never blanks a flow because its station is missing.
-  A list that can be read is only refused for such a station.
+- **Holding back.** No run publishes a row for a day that hasn't ended. Every day before the run's
+  date is published, with the row that all of its readings give. So an update and a rebuild on the
+  same date publish the same rows. A held day is only listed as revised if it had been published.
+- **The list of stations.** An update only succeeds if each station that had a published flow in
+  state.bin, and still has a reading, is on the list. So it never blanks a published flow because
+  its station is missing. A list that can be read is only refused for such a station.
 - **Recomputing.** An update carries on from the saved rows. A day is only worked out again if a
   change altered its readings, or one of them has another zero or table, or has been set aside or
   brought back. That happens once in a run, and the count of recomputed days is the number that were
   really worked out.
 - **Revised days.** `update` and `rebuild` keep the earlier revisions. They add each published day
   that changed or disappeared and each late day, once and with its true old and new values, and no
-  other. A day is late if its station has published that date or a later one that isn't in the
-  future. The old values are those in state.bin, which is ahead of flows.csv if the last run was cut
-  short.
+  other. A day is late if its station has published that date or a later one that has ended, so a
+  day that was listed as removed is listed when it's back. The old values are those in state.bin,
+  which is ahead of flows.csv if the last run was cut short.
 - **Publishing.** Nothing is saved unless both servers were read, and a run that fails on either
   changes no file. The state is saved first, then the revised days and then all of the flows in one
   save, all from that one state, and a failed save stops the rest. A run that succeeds has saved all
@@ -200,10 +216,10 @@ Only tested, by examples, a plain model and simulated failures:
   is accepted, even with a level that's too large to keep exactly;
 - that each number is rounded as described, so that extra decimal places give just what the rounded
   value gives. The proofs above begin with the rounded numbers;
-- that a day begins at midnight in Amazon Time, and that today's date comes from the clock, both
-  for a revision and for what counts as the future;
+- that a day begins at midnight in Amazon Time, and that the run's time comes from the clock, both
+  for a revision's date and for which days have ended;
 - that `faults` prints every station's faults, once each and in order, and how it writes them;
-- that a folder from the release before sensors carries on;
+- that a folder from an earlier release carries on;
 - the files' names, the rest of writing the CSV, the summary line, and what a message says;
 - that a crash, a power cut or a second run at the same time loses nothing, and leaves flows.csv
   with one whole update.

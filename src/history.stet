@@ -130,8 +130,8 @@ spec fn reaches(rows: Rows, today: Date, id: Text, date: Date) -> Bool {
   any key, _ in rows { key.0 == id and date <= key.1 < today }
 }
 
-// Whether the station has published this date or a later one that has ended, either in
-// these rows or before them.
+// Whether the station has published this date or a later one that has ended, either in these rows
+// or before them.
 spec fn is_late(history: History, rows: Rows, today: Date, id: Text, date: Date) -> Bool {
   is_reached(history.published_through, today, id, date)
     or reaches(rows, today, id, date)
