@@ -164,66 +164,72 @@ either way. `lowest` can't exceed `highest`, and `tolerance` can't be negative.
   published since then can change without being listed.
 
 ## What's proved, and what's tested
-Proved, for every input. The proofs don't rule out a panic or running out of memory.
+The proofs begin with the servers' answers, once they've been read and their numbers rounded. They
+end with the rows, revised days and faults that a run works out. **Reading the JSON and writing the
+CSV are only tested,** so it isn't proved that a file shows just what was worked out. The proofs
+don't rule out a panic or running out of memory.
+
+Proved, for every input:
 - **Converting.** A reading is converted with the zero and table in force when it was taken, to the
   nearest liter a second. It's flagged `no_zero` exactly when no zero is in force, and `no_table`
   exactly when only the table is missing.
-- **Setting readings aside.** A station's checks are just those that rules 2 and 3 give, and a
-  reading is set aside exactly when rule 1 or 4 says so. A day's row is the one that its other
-  readings give alone, with a screened label exactly when it has a flow and any was set aside. It's
-  `sensor_fault` exactly when all were. A day is never plain `good`, `fair` or `poor` if any of its
-  readings was set aside or was beyond its table. The next two points are about the readings that
-  are kept.
-- **Flags.** A day with a height beyond its table has no flow, and a day whose readings all convert
-  has one. A flagged day shows the first of its readings' flags, in the order of the table above.
-- **The daily flow** is the time-weighted mean to the nearest liter a second, and is never outside
-  its readings' least and greatest flows. `good`, `fair`, `poor` and the source are as described.
+- **Setting readings aside.** Checks are made, and readings set aside, exactly as the four rules in
+  "Checking the sensors" say. A day's row comes from the readings that are kept. If any was set
+  aside, its flow has a screened label, and if all were, it's `sensor_fault`. No other day gets
+  those labels.
+- **Flags.** A day is never plain `good`, `fair` or `poor` if any of its readings was set aside or
+  was beyond its table. If a reading that's kept is flagged, its day has no flow, and shows the flag
+  that comes first in the table of qualities. Any other day with a kept reading has a flow.
+- **The daily flow** is the time-weighted mean of the kept readings, to the nearest liter a second,
+  and is never outside their least and greatest flows. Its quality and source are as described.
 - **Faults.** A station's faults are just its failed checks and its readings out of range. Each
-  reading that's set aside has one of its own, or a failed check of its sensor. `faults` takes them
-  from the saved state, uses no network and only reads files.
+  reading that's set aside is a fault itself, or its sensor has a failed check. `faults` takes them
+  from state.bin, uses no network and only reads files.
 - **The feed.** Each change on a page is applied once, in order and as it was sent, and changes just
   the reading that it names. A run that succeeds has reached a `latest` that the feed gave it, and
-  hasn't mixed the pages of feeds with different names. It saves that place and name, and an update
-  carries on from them.
-- **Updating gives the same rows and faults as rebuilding.** The state that either command saves has
-  just the readings that stand in the feed at that point, and the checks and rows that they give
-  with the ratings that were served. Any two such states at the same point, with the same ratings,
-  have the same rows and faults. This takes it that the feed keeps its history and leaves no change
-  out of a page, and that the state.bin that's read is one that this release wrote from that feed.
-  Those bytes are proved to read back as the state that was saved.
-- **Holding back.** No run publishes a row for a day that hasn't ended. Every day before the run's
-  date is published, with the row that all of its readings give. So an update and a rebuild on the
-  same date publish the same rows. A held day is only listed as revised if it had been published.
-- **The list of stations.** An update only succeeds if each station that had a published flow in
-  state.bin, and still has a reading, is on the list. So it never blanks a published flow because
-  its station is missing. A list that can be read is only refused for such a station.
-- **Recomputing.** An update carries on from the saved rows. A day is only worked out again if a
-  change altered its readings, or one of them has another zero or table, or has been set aside or
-  brought back. That happens once in a run, and the count of recomputed days is the number that were
-  really worked out.
+  hasn't mixed the pages of feeds with different names. It saves that place and name.
+- **Updating gives the same rows and faults as rebuilding,** at the same place in the feed, with the
+  same ratings and on the same date. Both give just what the feed's readings and those ratings give,
+  and state.bin reads back as it was saved. This assumes two things:
+  - The feed keeps its history, and leaves no change out of a page.
+  - The folder was begun or rebuilt by this release, from that feed. Updates keep the rows that an
+    earlier release worked out, so an older folder is only covered after one `rebuild`.
+- **Holding back.** No run publishes a row for a day that hasn't ended. Every ended day that has
+  readings is published, with the row that all of them give, on the same two assumptions. A held day
+  is only listed as revised if it had been published.
+- **The list of stations.** An update only succeeds if each station that has a published flow, and
+  still has a reading, is on the list. So it never blanks a published flow because its station is
+  missing. Flows that were taken out by a clock that was set back don't count as published.
+- **Recomputing.** A day's row is only worked out again if a change altered its readings, or one of
+  them has another zero or table, or was set aside or brought back. That happens at most once in a
+  run, and `recomputed` counts just that work. It's only tested that an update reads just the new
+  changes, and doesn't begin the feed again.
 - **Revised days.** `update` and `rebuild` keep the earlier revisions. They add each published day
   that changed or disappeared and each late day, once and with its true old and new values, and no
-  other. A day is late if its station has published that date or a later one that has ended, so a
-  day that was listed as removed is listed when it's back. The old values are those in state.bin,
-  which is ahead of flows.csv if the last run was cut short.
+  other. A day that appears is late if its station had already published that date, or a later one
+  that has ended. So a day that was removed is listed again when it's back.
 - **Publishing.** Nothing is saved unless both servers were read, and a run that fails on either
-  changes no file. The state is saved first, then the revised days and then all of the flows in one
-  save, all from that one state, and a failed save stops the rest. A run that succeeds has saved all
-  three. The flow cell of a flagged or `sensor_fault` day is blank.
+  changes no file. The state is saved first, then the revised days, and then all of the flows at
+  once. A failed save stops the rest, and a run that succeeds has saved all three.
+
+Where these speak of what had been published, they go by state.bin. That's ahead of flows.csv if the
+last run was cut short, and behind it if state.bin came from a backup.
 
 Only tested, by examples, a plain model and simulated failures:
 - that the right addresses are requested, that their JSON is read correctly, and that a good answer
-  is accepted, even with a level that's too large to keep exactly;
+  is accepted, even with a level that's too large to keep, or a list that lacks only stations that
+  needn't be on it;
 - that each number is rounded as described, so that extra decimal places give just what the rounded
-  value gives. The proofs above begin with the rounded numbers;
+  value gives;
 - that a day begins at midnight in Amazon Time, and that the run's time comes from the clock, both
   for a revision's date and for which days have ended;
-- that `faults` prints every station's faults, once each and in order, and how it writes them;
+- that flows.csv, revised.csv and `faults` show every line once, in order and with the right cells,
+  including a blank flow for a flagged or `sensor_fault` day;
 - that a folder from an earlier release carries on;
-- the files' names, the rest of writing the CSV, the summary line, and what a message says;
+- the files' names, the summary line, and what a message says;
 - that a crash, a power cut or a second run at the same time loses nothing, and leaves flows.csv
   with one whole update.
 
-Checked on every run: the order of the feed, its name and whether it was rewound, the rules for
-zeros, tables and sensors above, the state's checksum, and that revised.csv keeps every line that
-it had.
+Checked on every run: the feed's order and name, that its `latest` isn't behind the saved place, the
+rules for zeros, tables and sensors above, the state's checksum, and that revised.csv keeps every
+line that it had. "Limits" says what a feed can still get wrong unnoticed.
