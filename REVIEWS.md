@@ -47,3 +47,55 @@ user. Unless it says otherwise, the station is the ticket's `obidos`, and the ru
 These limits, which the owner has already accepted, are still as README.md says: a change that's
 left out of a page, a feed restored under its old name, a restored folder, a misspelt `until`, a
 name with two spellings, and an unreadable change. A misspelt `sensors` is ignored in the same way.
+
+## 2027-01-07, at a04087a
+**No bug found.** This second review looked where the one above didn't.
+
+### What I tried
+All of it ran the program as it's committed, against stand-in servers and by the real clock.
+- 200,000 random ways to write a level, against Python's exact decimals, and 50,000 times in random
+  offsets, from 1898 to 2026. Every level, time and date matched.
+- 15,000 pages and ratings with fields repeated, dropped, reordered, escaped or of the wrong type.
+  There was no panic, no refused run saved a file, and every saved state could be read back.
+- 1,946 station names made of quotes, separators, line breaks and signs. Each got its own rating,
+  and read back from flows.csv and `faults`.
+- Addresses with a path or a key, HTTPS with a trusted and an untrusted certificate, chunked
+  answers, dropped keep-alive connections, and 429s and 503s. Ratings that run to the year 9999.
+- Odd folder names, a write that fails at each of 59 sizes, closed standard streams, and a 75 s wait
+  for the folder. After each failed write, flows.csv was whole and the next run finished the job.
+- 300 random histories that began under the first release. After every run, both CSV files matched
+  those of a folder that this release had kept from the start.
+- README.md's 14 million readings, with rebuilds, and with every reading out of range. No run needed
+  more than 620 MB.
+
+### For the owner to decide
+I saw each of these. None breaks SPEC.md, README.md or NOTES.md, but each could hurt a user. Unless
+it says otherwise, the station is the ticket's `obidos`, and the run exits with 0.
+1. **A sensor may never be checked, and nothing says so.** For a week, it's stuck at 5 every three
+   hours from midnight, and the observer reads 9 at 07:00 and 17:00. No two are within 30 minutes,
+   so every day is `550.000,good,mixed`, where the observer's level gives 900. `faults` is empty.
+2. **A rating server with a rate limit can stop every run.** With 40 stations, and a server that
+   allows 2 ratings a second and answers the rest with 429 and `Retry-After: 1`, ten runs out of ten
+   exited with 1 and published nothing. So did five of ten at 5 a second, and all ten at 10 a second
+   with no `Retry-After`. No setting slows the requests down. Does the real server have a limit?
+3. **With a fine table, one new check costs more than recomputing every day.** At 40 stations for 10
+   years, I added a hand reading that agrees at each, so 40 days were recomputed. With a point each
+   centimeter for 16 m, that took 10 s, against 6 s for all 146,000 days. With one each millimeter,
+   it took 88 s, against 53 s. With 17 points, or with automatic readings alone, it's under 2 s.
+4. **Widening a sensor's range from some date clears its fault.** It reads 5 on the 1st to the 7th,
+   and fails a check on the 2nd. Give it a second entry from the 3rd, with `highest` 16, and five
+   `sensor_fault` days become `500.000,fair`, though it hasn't passed a check.
+5. **One run against another feed of the same name spoils the folder until a rebuild.** With the 1st
+   and the 2nd published, I pointed LEVELS_URL at a test server that's also called `main`, and then
+   back. Its `900.000` for the 3rd stayed, and the real reading for the 4th was never fetched.
+6. **`rebuild` accepts an empty feed, and `update` tells you to run it.** A feed came back under a
+   new name with no changes yet. `update` exited with 1 and said to rebuild, which emptied flows.csv
+   and listed every day as removed, for good. A feed that has dropped its oldest changes loses those
+   days in the same way.
+7. **A short list still wipes a station that has only flags.** One empty list turned `above_table`
+   and `sensor_fault` into `no_zero`, emptied `faults`, and left two lines for each day in
+   revised.csv once the list was back.
+
+Two more limits are as README.md says. The last release calls this one's folder damaged, and its
+message suggests starting a new one. A folder with only flows.csv is begun again, so a flow in it
+can change without being listed.
