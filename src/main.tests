@@ -492,6 +492,108 @@ test "a listed station that has no zeros is flagged" {
   })
 }
 
+// ## Ratings that have lost their zeros or their tables
+
+fn publish_two_days() {
+  list_sensor()
+  for day in [1, 2] { read_by_sensor("03-0{day}T12:00", 5) }
+  expect run_command("update out") == summary(2, 2, 0)
+  expect published_rows() == [sound_day, sound_day]
+}
+
+// Runs a command that has to exit with this code and change no file, and returns its message.
+fn refusal(command: Str, exit_code: Int) -> Text {
+  saved = saved_files()
+  run = run_command("{command} out")
+  expect run.exit_code == exit_code and run.stdout.is_empty()
+  expect saved_files() == saved
+  run.stderr
+}
+
+const empty_rating_json = `{"zeros": [], "tables": []}`
+
+// Empties these lists, by moving what's in them to fields that are ignored.
+fn without(lists: [Str], rating_json: Str) -> Text {
+  var emptied: Text = rating_json
+  for name in lists {
+    emptied = emptied.replace("\"{name}\":", "\"{name}\": [], \"old_{name}\":")
+  }
+
+  emptied
+}
+
+fn list_sensor_without(lists: [Str]) {
+  Peers.set_rating("obidos", without(lists, with_sensors("[{sensor_json}]")))
+}
+
+test "an empty rating stops an update, and leaves no trace once the rating is back" {
+  with_servers(() => {
+    publish_two_days()
+    read_by_sensor("03-03T12:00", 7)
+    Peers.set_rating("obidos", empty_rating_json)
+    message = refusal("update", 1)
+    expect ["obidos", "mend the server", "`rebuild`"].all(words => message.contains(words))
+
+    for list in ["zeros", "tables"] {
+      list_sensor_without([list])
+      expect refusal("update", 1).contains("obidos")
+    }
+
+    list_sensor()
+    expect run_command("update out") == summary(3, 1, 0)
+    expect lines_of("out/revised.csv").is_empty()
+  })
+}
+
+test "a rebuild accepts the loss of the tables, and the zeros are still needed after it" {
+  with_servers(() => {
+    publish_two_days()
+    list_sensor_without(["tables"])
+    expect run_command("rebuild out") == summary(2, 2, 2)
+    expect published_rows() == [",no_table,automatic", ",no_table,automatic"]
+    expect run_command("update out") == summary(2, 0, 0)
+
+    list_sensor_without(["zeros", "tables"])
+    expect refusal("update", 1).contains("obidos")
+  })
+}
+
+test "a zero may leave days uncovered, and a station that never had one needn't be listed" {
+  with_servers(() => {
+    publish_two_days()
+    ended = straight_rating_json.replace(
+      `"elevation"`,
+      `"until": "2026-03-02T00:00:00-04:00", "elevation"`,
+    )
+    Peers.set_rating("obidos", with_sensors("[{sensor_json}]", ended))
+    expect run_command("update out") == summary(2, 1, 1)
+    expect published_rows() == [sound_day, ",no_zero,automatic"]
+
+    Peers.set_rating("manaus", empty_rating_json)
+    read_by_sensor("03-01T12:00", 5, id: "manaus")
+    expect run_command("update out") == summary(3, 1, 0)
+    Peers.drop_rating("manaus")
+    expect run_command("update out") == summary(3, 0, 0)
+  })
+}
+
+test "a station that has only flags has to be listed too" {
+  with_servers(() => {
+    list_sensor()
+    read_by_sensor("03-01T12:00", 12)
+    read_by_sensor("03-02T12:00", 99)
+    expect run_command("update out") == summary(2, 2, 0)
+    expect published_rows() == [",above_table,automatic", faulty_day]
+
+    Peers.drop_rating("obidos")
+    expect refusal("update", 1).contains("obidos")
+    expect listed_faults() == ["obidos,2026-03-02T12:00:00-04:00,out_of_range,99.000,"]
+
+    list_sensor()
+    expect run_command("update out") == summary(2, 0, 0)
+  })
+}
+
 // ## Sensors
 
 const sensor_json =
