@@ -38,6 +38,11 @@ pub spec fn Ledger.row_on(self, id: Text, date: Date) -> Row? {
   if @stations.get(id) is some(found) { found.row_on(date) } else { none }
 }
 
+// The rating that a station's rows were worked out with.
+pub spec fn Ledger.rating_for(self, id: Text) -> Rating {
+  @stations.get(id)?.rating else Rating.empty()
+}
+
 pub spec fn Ledger.has_fault(self, id: Text, fault: Fault) -> Bool {
   @stations.get(id) is some(found) and found.has_fault(fault)
 }

@@ -189,6 +189,17 @@ fn run(mode: Mode, path: Path) {
       )
   }
 
+  // An update never changes a published row because its station has lost all of its zeros or all
+  // of its tables. If a published station has any row at all afterward, it has lost neither.
+  claim before folder.publish(_, state) {
+    mode is :rebuild
+      or (last folder.load returned saved and every key, _ in saved.published_rows() {
+        if any date: Date { state.ledger.row_on(key.0, date) is not none } {
+          not rating.is_emptied(saved.ledger.rating_for(key.0), state.ledger.rating_for(key.0))
+        }
+      })
+  }
+
   // An update never blanks a published flow because its station is missing from the list.
   claim before folder.publish(_, state) {
     mode is :rebuild

@@ -10,7 +10,7 @@ import server/scenarios {
 }
 import time
 import ./helpers { Noise, at, sample_rating_json }
-import ./model { Lag, Level, Model, Shift, Site, Slot, Survey, Tick, Today }
+import ./model { Lag, Level, Model, Part, Shift, Site, Slot, Survey, Tick, Today }
 import ./rating
 
 with scenarios
@@ -1478,6 +1478,7 @@ type Step =
   | read_nearby(pick: u8, Shift, Lag, Level)
   | correct(pick: u8, Level?)
   | survey(Site, Survey?)
+  | empty(Site, Part)
   | next_day
   | set_day(Today)
   | update
@@ -1502,6 +1503,7 @@ fn World.send_level(edit self, slot: Slot, level: Level?) {
 }
 
 fn World.send_survey(edit self, site: Site, survey: Survey?) {
+  for part in Part.all { _ = @now.emptied.swap_remove((site, part)) }
   if survey is some(found) {
     @now.surveys[site] = found
     Peers.set_rating(site.name, found.json())
@@ -1509,6 +1511,14 @@ fn World.send_survey(edit self, site: Site, survey: Survey?) {
     _ = @now.surveys.swap_remove(site)
     Peers.drop_rating(site.name)
   }
+}
+
+// The list stays empty until the station's next survey.
+fn World.empty(edit self, site: Site, part: Part) {
+  survey = @now.surveys.get(site) else return
+  _ = @now.emptied.add((site, part))
+  lists = Part.all.filter(each => @now.emptied.has((site, each))).map(each => each.name)
+  Peers.set_rating(site.name, without(lists, survey.json()))
 }
 
 fn World.set_day(edit self, today: Today) {
@@ -1523,16 +1533,15 @@ fn World.standing(self, pick: u8) -> Slot? {
 // Returns whether the update was accepted.
 fn World.update_and_compare(edit self) -> Bool {
   missing = @now.missing_from_list(@updated)
-  if missing.is_empty() {
+  at_fault = if missing.is_empty() { @now.emptied_sites(@updated) } else { missing }
+  if at_fault.is_empty() {
     @run_and_compare("update out", @now.affected_days(@updated, @corrected_days).size)
     return true
   }
 
-  saved = saved_files()
-  run = run_command("update out")
-  expect run.exit_code == 1 and saved_files() == saved
-  expect missing.any(site => run.stderr.contains(site.name))
-  expect run.stderr.contains(" {missing.size} station")
+  message = refusal("update", 1)
+  expect at_fault.any(site => message.contains(site.name))
+  expect message.contains(" {at_fault.size} station")
   false
 }
 
@@ -1585,6 +1594,7 @@ test "every update matches the model, and the last matches a rebuild" (
           world.send_level(slot, level)
         }
         :survey(site, survey) => world.send_survey(site, survey)
+        :empty(site, part) => world.empty(site, part)
         :next_day => if Today.of(world.now.today + 1) is some(tomorrow) {
           _ = world.update_and_compare()
           world.set_day(tomorrow)

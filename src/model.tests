@@ -52,12 +52,16 @@ pub data Survey {
   sensors: Sensors,
 }
 
+// The lists that the rating server can empty.
+pub type Part = zeros | tables
+
 // The day of March on the machine's clock. By the 4th, all three days have ended.
 pub type Today = Int where 1 <= it <= 4
 
 pub data Model {
   levels: Map<Slot, Level> = Map(),
   surveys: Map<Site, Survey> = Map(),
+  emptied: Set<(Site, Part)> = Set(),
   today: Today = 4,
 }
 
@@ -131,13 +135,20 @@ pub fn Survey.json(self) -> Text {
     .finish()
 }
 
+// A station that's off the list has no zeros and no tables.
+fn Model.has_any(self, site: Site, part: Part) -> Bool {
+  @surveys.has(site) and not @emptied.has((site, part))
+}
+
 fn Model.zero(self, slot: Slot) -> Int? {
+  if not @has_any(slot.site, :zeros) { return none }
   survey = try @surveys.get(slot.site)
   if slot.tick < survey.moved_at { return 0 }
   if slot.tick < survey.moved_at + survey.unsurveyed_for { none } else { survey.moved_zero() }
 }
 
 fn Model.curve(self, slot: Slot) -> Curve? {
+  if not @has_any(slot.site, :tables) { return none }
   survey = try @surveys.get(slot.site)
   if slot.tick < survey.shifted_at { Curve.first } else { survey.next_curve }
 }
@@ -303,6 +314,16 @@ pub fn Model.missing_from_list(self, published: Model) -> List<Site> {
         .any((day, row) => day.starts_with(site.name) and not row.starts_with(","))
       and @levels.keys().any(slot => slot.site == site)
       and not @surveys.has(site)
+  })
+}
+
+// The stations that had a row in `published`, still have a reading, and have no zeros where they
+// had some, or no tables where they had some.
+pub fn Model.emptied_sites(self, published: Model) -> List<Site> {
+  Site.all.filter(site => {
+    published.published_rows().any((day, _) => day.starts_with(site.name))
+      and @levels.keys().any(slot => slot.site == site)
+      and Part.all.any(part => published.has_any(site, part) and not @has_any(site, part))
   })
 }
 

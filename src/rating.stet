@@ -92,6 +92,11 @@ pub fn Sensor.can_read(self, level: Meters) -> Bool { @lowest <= level <= @highe
 
 pub fn Rating.empty() -> Rating { Rating { zeros: [], tables: [] } }
 
+// Whether there are no zeros where there were some, or no tables where there were some.
+pub spec fn is_emptied(was: Rating, now: Rating) -> Bool {
+  (was.zeros.size > 0 and now.zeros.size == 0) or (was.tables.size > 0 and now.tables.size == 0)
+}
+
 pub fn Rating.zero_at(self, time: Moment) -> Elevation? {
   claim (result is not none) == @has_zero_at(time)
   claim every zero in @zeros {
