@@ -30,6 +30,8 @@
 13. No run publishes a row for a day that hasn't ended.
 14. Holding a day back loses none of its readings. Once it has ended, its row is the one that they
     all give.
+15. An update never changes a published row because its station has lost all of its zeros or all of
+    its tables.
 
 ## Other rules
 - If a hand reading and an automatic one have the same time, the mean uses the hand reading. Either
@@ -48,11 +50,13 @@
   that has since been removed. A date that's held back doesn't count.
 - Withdrawing a reading that isn't there does nothing. To correct a reading's time, the feed
   withdraws it and sends a new one.
-- A station with a published flow has to be listed while it has a reading on any day, even another
-  one. A run that was cut short after it saved state.bin counts as having published, so an update
-  can finish a rebuild that retired a station. A screened flow is a published flow, and a held one
-  isn't.
-- A listed station that has no zeros is flagged `no_zero`. A 404 from either server is a failure.
+- A station with a published row has to keep some zeros and tables while it has a reading on any
+  day, even another one or a held one. A held row isn't published. A run that was cut short after it
+  saved state.bin counts as having published, so an update can finish a rebuild that retired a
+  station.
+- If the list lacks stations with published flows, the message counts just those, even if others
+  have lost their zeros or tables too.
+- A 404 from either server is a failure.
 - Only the first unreadable change is reported. If its number can't be read, the message gives that
   of the change before it. A page that isn't JSON in UTF-8 is reported as a whole, though a NaN is
   traced to its change.

@@ -34,6 +34,10 @@ pub fn State.new() -> State {
   State { position: feed.Position {}, ledger: Ledger.new(), history: History.new() }
 }
 
+pub spec fn State.has_published_row(self, id: Text, date: Date) -> Bool {
+  not calendar.is_held(date, @held_from) and @ledger.row_on(id, date) is not none
+}
+
 pub spec fn State.has_published_flow(self, id: Text, date: Date) -> Bool {
   not calendar.is_held(date, @held_from) and @ledger.has_flow_on(id, date)
 }

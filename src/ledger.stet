@@ -79,6 +79,24 @@ pub fn Ledger.ids_with_flows(self, held_from: Date?) -> List<Text> {
   @stations.keys().filter(id => @stations[id].has_flows(held_from))
 }
 
+// Each station that has a row which isn't held back, with the rating that gave it.
+pub fn Ledger.published_ratings(self, held_from: Date?) -> Map<Text, Rating> {
+  claim every id: Text {
+    result.has(id) == any date: Date {
+      not calendar.is_held(date, held_from) and @row_on(id, date) is not none
+    }
+  }
+
+  claim every id, found in result { found == @rating_for(id) }
+
+  var ratings = Map<Text, Rating>()
+  for id, each in @stations {
+    if each.has_rows(held_from) { ratings[id] = each.rating }
+  }
+
+  ratings
+}
+
 pub fn Ledger.has_readings(self, id: Text) -> Bool {
   claim result == any date: Date { not @readings_on(id, date).is_empty() }
 
@@ -124,6 +142,9 @@ pub fn Ledger.apply(edit self, change: Change) {
 pub fn Ledger.settle(edit self, ratings: Map<Text, Rating>) -> Int {
   claim if (old self).is_sound() { @is_settled(ratings) }
   claim every id: Text { @has_station(id) == (old self).has_station(id) }
+  claim every id: Text {
+    if @has_station(id) { @rating_for(id) == rating_of(ratings, id) }
+  }
 
   claim every id: Text, date: Date { @readings_on(id, date) == (old self).readings_on(id, date) }
   claim every id: Text, date: Date {
@@ -166,7 +187,9 @@ pub fn Ledger.settle(edit self, ratings: Map<Text, Rating>) -> Int {
 }
 
 // A station may send readings before anyone has surveyed it.
-fn rating_of(ratings: Map<Text, Rating>, id: Str) -> Rating { ratings.get(id) else Rating.empty() }
+pub fn rating_of(ratings: Map<Text, Rating>, id: Str) -> Rating {
+  ratings.get(id) else Rating.empty()
+}
 
 pub fn Ledger.rows(self) -> Rows {
   claim every id: Text, date: Date { result.get((id, date)) == @row_on(id, date) }

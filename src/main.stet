@@ -15,8 +15,8 @@ import ./daily
 import ./feed
 import ./folder { State }
 import ./history { History, is_recorded }
-import ./ledger { Ledger }
-import ./rating { Rating }
+import ./ledger { Ledger, rating_of }
+import ./rating { Rating, is_emptied }
 import ./rating_server
 import ./report
 import ./screening { Fault }
@@ -68,16 +68,29 @@ fn catch_up(servers: Servers, edit state: State) -> Int {
     }
   }
 
-  // Once both servers have been read, nothing else stops it.
-  claim if fails and rating_server.RatingServer.ratings returned _ {
-    any rating_server.RatingServer.ratings(_, _) returned listed {
-      any id: Text { must_be_listed(old state, state, id) and not listed.has(id) }
+  // It only succeeds if no station that had published a row, and still has a reading, has lost all
+  // of its zeros or all of its tables.
+  claim every id: Text {
+    if succeeds and is_in_use(old state, state, id) {
+      not is_emptied((old state).ledger.rating_for(id), state.ledger.rating_for(id))
     }
   }
 
-  // This comes first, since a change clears its day's row. A rebuild begins with no rows, so it
-  // accepts any list.
+  // Once both servers have been read, nothing else stops it.
+  claim if fails and rating_server.RatingServer.ratings returned _ {
+    any rating_server.RatingServer.ratings(_, _) returned listed {
+      (any id: Text { must_be_listed(old state, state, id) and not listed.has(id) })
+        or any id: Text {
+          is_in_use(old state, state, id)
+            and is_emptied((old state).ledger.rating_for(id), rating_of(listed, id))
+        }
+    }
+  }
+
+  // These come first, since a change clears its day's row. A rebuild begins with no rows, so it
+  // accepts any list and any rating.
   had_flows = state.ledger.ids_with_flows(state.held_from)
+  had_ratings = state.ledger.published_ratings(state.held_from)
 
   state.position = servers.levels.follow(state.position, edit state.ledger) catch e {
     fail match e {
@@ -92,6 +105,12 @@ fn catch_up(servers: Servers, edit state: State) -> Int {
 
   missing = had_flows.filter(id => not ratings.has(id) and state.ledger.has_readings(id))
   if not missing.is_empty() { fail short_list(missing) }
+
+  emptied = had_ratings.keys().filter(id => {
+    not rating_of(ratings, id).keeps_some_of_each(had_ratings[id]) and state.ledger.has_readings(id)
+  })
+
+  if not emptied.is_empty() { fail emptied_ratings(emptied, ratings) }
 
   recomputed = state.ledger.settle(ratings)
   prove every served: Map<Text, Rating> {
@@ -110,13 +129,29 @@ spec fn must_be_listed(was: State, now: State, id: Text) -> Bool {
     and any date: Date { not now.ledger.readings_on(id, date).is_empty() }
 }
 
+spec fn is_in_use(was: State, now: State, id: Text) -> Bool {
+  (any date: Date { was.has_published_row(id, date) })
+    and any date: Date { not now.ledger.readings_on(id, date).is_empty() }
+}
+
 fn short_list(missing: [Text]) -> Failure {
   require not missing.is_empty()
 
   count = system.unquoted_line(missing.size.with_noun("station"))
   problem: LogLine =
     "the rating server's list lacks {count} with published flows, such as {missing[0]}"
-  :server("{problem}: mend the list, or run `rebuild`, which accepts it and blanks those flows")
+  :server("{problem}: mend the server, or run `rebuild`, which accepts it and blanks those flows")
+}
+
+fn emptied_ratings(emptied: [Text], ratings: Map<Text, Rating>) -> Failure {
+  require not emptied.is_empty()
+
+  id = emptied[0]
+  count = system.unquoted_line(emptied.size.with_noun("station"))
+  problem: LogLine = "the rating server has lost all of the zeros or all of the tables of {count}"
+  example: LogLine = if ratings.has(id) { "{id}" } else { "{id}, which it doesn't list" }
+  advice: LogLine = "mend the server, or run `rebuild`, which accepts it and changes those rows"
+  :server("{problem} with published rows, such as {example}: {advice}")
 }
 
 type Mode = update | rebuild
@@ -195,7 +230,7 @@ fn run(mode: Mode, path: Path) {
     mode is :rebuild
       or (last folder.load returned saved and every key, _ in saved.published_rows() {
         if any date: Date { state.ledger.row_on(key.0, date) is not none } {
-          not rating.is_emptied(saved.ledger.rating_for(key.0), state.ledger.rating_for(key.0))
+          not is_emptied(saved.ledger.rating_for(key.0), state.ledger.rating_for(key.0))
         }
       })
   }

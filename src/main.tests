@@ -483,11 +483,12 @@ test "a station has to be listed even if its published day is corrected, or give
   })
 }
 
-test "a listed station that has no zeros is flagged" {
+test "a listed station that has no zeros is flagged, once a rebuild has accepted that" {
   with_servers(() => {
     publish_both_stations()
-    Peers.set_rating("obidos", `{"zeros": [], "tables": []}`)
-    expect run_command("update out").stdout == "days: 2, recomputed: 1, revised: 1\n"
+    Peers.set_rating("obidos", empty_rating_json)
+    expect refusal("update", 1).contains(`1 station with published rows, such as "obidos": mend`)
+    expect run_command("rebuild out").stdout == "days: 2, recomputed: 2, revised: 1\n"
     expect lines_of("out/flows.csv").last() == "obidos,2026-03-01,,no_zero,automatic"
   })
 }
@@ -577,6 +578,24 @@ test "a zero may leave days uncovered, and a station that never had one needn't 
   })
 }
 
+test "a rating may be emptied if its station has no published row, or no reading left" {
+  with_servers(() => {
+    list_sensor()
+    read_by_sensor("03-03T12:00", 5)
+    expect run_at("03-03T13:00") == summary(0, 1, 0)
+    Peers.set_rating("obidos", empty_rating_json)
+    expect run_at("03-03T14:00") == summary(0, 1, 0)
+
+    list_sensor()
+    expect run_at("03-04T00:00") == summary(1, 1, 0)
+    Peers.set_rating("obidos", empty_rating_json)
+    read_by_sensor("03-03T12:00", 6)
+    expect refusal("update", 1).contains("obidos")
+    read_by_sensor("03-03T12:00", none)
+    expect run_command("update out") == summary(0, 0, 1)
+  })
+}
+
 test "a station that has only flags has to be listed too" {
   with_servers(() => {
     list_sensor()
@@ -586,7 +605,7 @@ test "a station that has only flags has to be listed too" {
     expect published_rows() == [",above_table,automatic", faulty_day]
 
     Peers.drop_rating("obidos")
-    expect refusal("update", 1).contains("obidos")
+    expect refusal("update", 1).contains(`"obidos", which it doesn't list`)
     expect listed_faults() == ["obidos,2026-03-02T12:00:00-04:00,out_of_range,99.000,"]
 
     list_sensor()
@@ -1541,7 +1560,7 @@ fn World.update_and_compare(edit self) -> Bool {
 
   message = refusal("update", 1)
   expect at_fault.any(site => message.contains(site.name))
-  expect message.contains(" {at_fault.size} station")
+  expect message.contains(" {at_fault.size} station") and message.contains("mend the server")
   false
 }
 

@@ -97,6 +97,13 @@ pub spec fn is_emptied(was: Rating, now: Rating) -> Bool {
   (was.zeros.size > 0 and now.zeros.size == 0) or (was.tables.size > 0 and now.tables.size == 0)
 }
 
+pub fn Rating.keeps_some_of_each(self, earlier: Rating) -> Bool {
+  claim result == not is_emptied(earlier, self)
+
+  (earlier.zeros.is_empty() or not @zeros.is_empty())
+    and (earlier.tables.is_empty() or not @tables.is_empty())
+}
+
 pub fn Rating.zero_at(self, time: Moment) -> Elevation? {
   claim (result is not none) == @has_zero_at(time)
   claim every zero in @zeros {

@@ -127,6 +127,13 @@ pub fn Station.has_flows(self, held_from: Date?) -> Bool {
   @days.any((date, day) => not is_held(date, held_from) and day.row?.outcome is some(:flow(_, _)))
 }
 
+// Whether a day that isn't held back has a row, with or without a flow.
+pub fn Station.has_rows(self, held_from: Date?) -> Bool {
+  claim result == any date: Date { not is_held(date, held_from) and @row_on(date) is not none }
+
+  @days.any((date, day) => not is_held(date, held_from) and day.row is not none)
+}
+
 // A day whose last reading was withdrawn is still there until the next refresh.
 pub fn Station.has_readings(self) -> Bool {
   claim result == any date: Date { not @readings_on(date).is_empty() }
