@@ -1190,6 +1190,49 @@ test "a clock that's set back holds published days again, and they're listed bot
   })
 }
 
+// ## A clock that's set back
+
+test "an update is refused on a date before the last run's, and asks no server" {
+  with_servers(() => {
+    hold_the_third()
+    since = checkpoint()
+    set_clock(at("03-03T00:00") - 1s)
+    message = refusal("update", 2)
+    expect ["2026-03-02", "2026-03-03", "mend the clock", "`rebuild`"].all(
+      words => message.contains(words)
+    )
+
+    set_clock(Moment.epoch() + 36h)
+    expect refusal("update", 2).contains("1970-01-02")
+    expect since.outgoing_calls("GET /").is_empty()
+
+    expect run_at("03-03T00:00") == summary(2, 0, 0)
+    expect since.outgoing_calls("GET /").size == 3
+  })
+}
+
+test "a rebuild accepts the clock, if it was the saved date that was wrong" {
+  with_servers(() => {
+    list_sensor()
+    for day in 1..=3 { read_by_sensor("03-0{day}T12:00", 5) }
+    set_clock(time.parse("2062-03-03T13:00:00-04:00") else panic("that's a time"))
+    expect run_command("update out") == summary(3, 3, 0)
+
+    set_clock(at("03-03T13:00"))
+    expect refusal("update", 2).contains("2062-03-03")
+    expect run_command("rebuild out") == summary(2, 3, 1)
+    expect lines_of("out/revised.csv") == ["1,2026-03-03,obidos,2026-03-03,{sound_day},,,"]
+    expect run_at("03-04T00:00") == summary(3, 0, 1)
+  })
+}
+
+test "a folder from a release that saved no date is updated on any date" {
+  with_servers(() => {
+    restore_unheld_folder()
+    expect run_at("03-02T12:00") == summary(1, 0, 2)
+  })
+}
+
 // ## Folders from before there were sensors
 
 // The release before sensors saved this after both runs of `publish_failed_check`.
