@@ -208,6 +208,25 @@ fn run(mode: Mode, path: Path) {
     }
   }
 
+  // Each run saves its date, and no update succeeds on a date before the saved one.
+  claim before folder.publish(_, state) {
+    last folder.load returned saved
+      and last calendar.date_of returned today
+      and state.held_from == today
+      and if mode is :update and saved.held_from is some(last_run) { last_run <= today }
+  }
+
+  // An update never takes out a published day that still has a row, unless it was published by a
+  // release that held nothing back.
+  claim before folder.publish(_, state) {
+    last folder.load returned saved
+      and if mode is :update and saved.held_from is not none {
+        every key, _ in saved.published_rows() {
+          state.published_rows().get(key) == state.ledger.row_on(key.0, key.1)
+        }
+      }
+  }
+
   // The clock is read once the folder is locked, and before the feed.
   claim before calendar.date_of(_) { folder.lock returned _ and feed.Feed.follow never called }
 

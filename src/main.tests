@@ -1549,7 +1549,7 @@ type Step =
 // What the servers hold now and held at the last update, and what the updates have published.
 data World {
   now: Model = Model {},
-  updated: Model = Model {},
+  updated: Model = Model { today: 1 },
   corrected_days: Set<Text> = Set(),
   published_days: Set<Text> = Set(),
   revision_count: Int = 0,
@@ -1594,6 +1594,12 @@ fn World.standing(self, pick: u8) -> Slot? {
 
 // Returns whether the update was accepted.
 fn World.update_and_compare(edit self) -> Bool {
+  if @now.today < @updated.today {
+    message = refusal("update", 2)
+    expect [@now.today, @updated.today].all(day => message.contains("2026-03-0{day}"))
+    return false
+  }
+
   missing = @now.missing_from_list(@updated)
   at_fault = if missing.is_empty() { @now.emptied_sites(@updated) } else { missing }
   if at_fault.is_empty() {
@@ -1668,7 +1674,7 @@ test "every update matches the model, and the last matches a rebuild" (
       }
     }
 
-    // If a station has to be retired, that takes a rebuild. The update after it is accepted.
+    // It takes a rebuild to retire a station or go back a day. The update after it is accepted.
     if not world.update_and_compare() {
       world.rebuild_and_compare()
       expect world.update_and_compare()
