@@ -1,10 +1,7 @@
 # Notes
 
 ## Open questions
-- Should a held day be listed if it had already been published? The release before this one
-  published today and future days, and a clock that's set back can undo the end of a day. The ticket
-  adds no line for a held day, but rule 6 lists every published day that changes or disappears. For
-  now rule 6 wins, for just those days: each is listed as removed, and again when it's back.
+None.
 
 ## Rules that must always hold
 1. Each reading uses the gauge zero and the table that were in force when it was taken.
@@ -32,6 +29,7 @@
     all give.
 15. An update never changes a published row because its station has lost all of its zeros or all of
     its tables.
+16. An update never succeeds on a date before that of the last saved run.
 
 ## Other rules
 - If a hand reading and an automatic one have the same time, the mean uses the hand reading. Either
@@ -46,6 +44,8 @@
 - A change of sensor only recomputes the days on which it sets a reading aside or brings one back.
 - A run reads the clock once, when it has the folder and before it asks the servers. If midnight
   passes while it runs, the next run publishes that day, and `revised_on` is the date when it began.
+- A held day that had been published, by an earlier release or before a rebuild on an earlier date,
+  is listed as removed, and again when it's back.
 - A day is filled in late if its station has already published that date or a later one, even one
   that has since been removed. A date that's held back doesn't count.
 - Withdrawing a reading that isn't there does nothing. To correct a reading's time, the feed

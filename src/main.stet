@@ -33,11 +33,17 @@ type Command =
 Options is cli.Cli { command as "COMMAND" }
 
 // The ways that a run can fail. Each one holds the message for the user.
-type Failure = server(LogLine) | bad_setting(LogLine) | folder(LogLine) | output(LogLine)
+type Failure =
+  | server(LogLine)
+  | bad_setting(LogLine)
+  | clock(LogLine)
+  | folder(LogLine)
+  | output(LogLine)
 
 table exit_code(failure: Failure) -> u8 {
   :server(_)      => 1
   :bad_setting(_) => 2
+  :clock(_)       => 2
   :folder(_)      => 3
   :output(_)      => 101  // As for any other output that's lost.
 }
@@ -154,6 +160,11 @@ fn emptied_ratings(emptied: [Text], ratings: Map<Text, Rating>) -> Failure {
   :server("{problem} with published rows, such as {example}: {advice}")
 }
 
+fn clock_set_back(today: Date, last_run: Date) -> Failure {
+  problem: LogLine = "today is {today} in UTC-4, but the last saved run was on {last_run}"
+  :clock("{problem}: mend the clock, or run `rebuild` if the saved date is the wrong one")
+}
+
 type Mode = update | rebuild
 
 fn run(mode: Mode, path: Path) {
@@ -167,6 +178,18 @@ fn run(mode: Mode, path: Path) {
 
   // A run that fails on either server changes no file.
   claim if fails Failure.server(_) { folder.publish never called }
+
+  // The clock is only refused if it's behind the saved date, and then no server is asked and no
+  // file changes.
+  claim if fails Failure.clock(_) {
+    mode is :update
+      and (last folder.load returned saved
+        and last calendar.date_of returned today
+        and saved.held_from is some(last_run)
+        and today < last_run)
+      and catch_up never called
+      and folder.publish never called
+  }
 
   // A run that succeeds has published, even with nothing new, so it finishes one that was cut
   // short.
@@ -291,6 +314,9 @@ fn run(mode: Mode, path: Path) {
   // This comes after the wait for the lock, and before the feed is read. So a day is only published
   // from what the feed held once it had ended.
   today = calendar.date_of(Clock.now())
+  if mode is :update and state.held_from is some(last_run) and today < last_run {
+    fail clock_set_back(today, last_run)
+  }
 
   before = state.published_rows()
   if mode is :rebuild { state = State { ..State.new(), history: state.history } }
@@ -339,7 +365,7 @@ fn main() -> u8 {
   options = cli.read<Options>("riverflow") catch e { return cli.report(e) }
   carry_out(options.command) catch failure {
     message = match failure {
-      :server(line) | :bad_setting(line) | :folder(line) | :output(line) => line
+      :server(line) | :bad_setting(line) | :clock(line) | :folder(line) | :output(line) => line
     }
 
     return io.report(exit_code(failure), "riverflow: {message}")

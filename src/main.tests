@@ -1175,11 +1175,11 @@ test "a day that an earlier release published in part is revised if it has ended
   })
 }
 
-test "a clock that's set back holds published days again, and they're listed both ways" {
+test "a rebuild on an earlier date holds published days again, and they're listed both ways" {
   with_servers(() => {
     hold_the_third()
     expect run_at("03-04T00:00") == summary(3, 0, 0)
-    expect run_at("03-02T12:00") == summary(1, 0, 2) and published_rows() == [sound_day]
+    expect run_at("03-02T12:00", "rebuild") == summary(1, 3, 2) and published_rows() == [sound_day]
     expect run_at("03-04T01:00") == summary(3, 0, 2)
     expect lines_of("out/revised.csv") == [
       "1,2026-03-02,obidos,2026-03-02,{sound_day},,,",
