@@ -360,6 +360,33 @@ test "a feed that has been replaced needs a rebuild" {
   })
 }
 
+test "a rebuild refuses a feed with no changes, unless there's no published row to remove" {
+  with_servers(() => {
+    publish_two_days()
+    Peers.replace_feed(each("new", "main"))
+    warning = refusal("update", 1)
+    expect refusal("rebuild", 1).contains("the feed has no changes")
+    expect warning.contains("days which the feed no longer has will be removed")
+    expect run_command("rebuild fresh") == summary(0, 0, 0)
+
+    read_by_sensor("03-01T12:00", 5)
+    expect run_command("rebuild out") == summary(1, 1, 1)
+    expect lines_of("out/revised.csv") == ["1,2027-03-01,obidos,2026-03-02,{sound_day},,,"]
+  })
+}
+
+test "a feed with any change is believed, even one that leaves no reading" {
+  with_servers(() => {
+    publish_two_days()
+    Peers.replace_feed("new")
+    read_by_sensor("03-09T12:00", none)
+    expect run_command("rebuild out") == summary(0, 0, 2)
+
+    Peers.replace_feed("newer")
+    expect run_command("rebuild out") == summary(0, 0, 0)
+  })
+}
+
 // ## The list of revised days
 
 test "changed, removed and late days are listed, and new or unchanged ones aren't" {
