@@ -214,6 +214,11 @@ pub spec fn was_served(log: [Entry]) -> Bool {
   every Feed.fetch(_, after) returned page { is_page_of(log, after, page) }
 }
 
+// Whether every page that has been fetched so far says that the feed has no changes at all.
+pub spec fn was_empty() -> Bool {
+  every Feed.fetch(_, _) returned page { page.latest == 0 }
+}
+
 // Whether the page has the log's next changes, with none left out. It may be any size.
 spec fn is_page_of(log: [Entry], after: Int, page: Page) -> Bool {
   every i, entry in page.changes {

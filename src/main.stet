@@ -291,6 +291,11 @@ fn run(mode: Mode, path: Path) {
       })
   }
 
+  // A feed with no changes never removes a published row, whichever command reads it.
+  claim before folder.publish(_, _) {
+    last folder.load returned saved and if feed.was_empty() { saved.published_rows().is_empty() }
+  }
+
   // An update carries on from the saved rows, and never starts again.
   claim before catch_up(_, state) {
     mode is :rebuild or (last folder.load returned saved and identical(state, saved))

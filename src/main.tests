@@ -1568,6 +1568,7 @@ type Step =
   | correct(pick: u8, Level?)
   | survey(Site, Survey?)
   | empty(Site, Part)
+  | lose_feed
   | next_day
   | set_day(Today)
   | update
@@ -1642,6 +1643,23 @@ fn World.update_and_compare(edit self) -> Bool {
 
 fn World.rebuild_and_compare(edit self) { @run_and_compare("rebuild out", @now.rows().size) }
 
+// For a while, the feed has a new name and no changes.
+fn World.lose_feed(edit self) {
+  set_peer_behavior("levels", Behavior { body: `{"feed": "new", "latest": 0, "changes": []}` })
+  _ = refusal("update", if @now.today < @updated.today { 2 } else { 1 })
+  if not @updated.published_rows().is_empty() {
+    _ = refusal("rebuild", 1)
+    set_peer("levels", :ok)
+    return
+  }
+
+  levels = replace(edit @now.levels, Map())
+  @rebuild_and_compare()
+  @now.levels = levels
+  set_peer("levels", :ok)
+  @rebuild_and_compare()
+}
+
 fn World.run_and_compare(edit self, command: Str, recomputed: Int) {
   rows = @now.published_rows()
   lines = @now.revised(@updated, @published_days)
@@ -1690,6 +1708,7 @@ test "every update matches the model, and the last matches a rebuild" (
         }
         :survey(site, survey) => world.send_survey(site, survey)
         :empty(site, part) => world.empty(site, part)
+        :lose_feed => world.lose_feed()
         :next_day => if Today.of(world.now.today + 1) is some(tomorrow) {
           _ = world.update_and_compare()
           world.set_day(tomorrow)
