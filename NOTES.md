@@ -30,6 +30,7 @@ None.
 15. An update never changes a published row because its station has lost all of its zeros or all of
     its tables.
 16. An update never succeeds on a date before that of the last saved run.
+17. A feed with no changes never removes a published row.
 
 ## Other rules
 - If a hand reading and an automatic one have the same time, the mean uses the hand reading. Either

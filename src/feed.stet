@@ -61,6 +61,7 @@ pub fn Feed.follow(self, start: Position, edit ledger: Ledger) -> Position {
   }
 
   claim if succeeds { start.feed is none or result.feed == start.feed }
+  claim if succeeds { (result.sequence == 0) == was_empty() }
 
   claim if (old ledger).is_sound() { ledger.is_sound() }
 

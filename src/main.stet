@@ -100,7 +100,7 @@ fn catch_up(servers: Servers, edit state: State) -> Int {
 
   state.position = servers.levels.follow(state.position, edit state.ledger) catch e {
     fail match e {
-      feed.Replaced(_) => Failure.server("the feed was replaced or rewound, so run a rebuild")
+      feed.Replaced(_) => replaced_feed()
       error.Error(reason) => Failure.server("can't read the feed: {reason}")
     }
   }
@@ -138,6 +138,15 @@ spec fn must_be_listed(was: State, now: State, id: Text) -> Bool {
 spec fn is_in_use(was: State, now: State, id: Text) -> Bool {
   (any date: Date { was.has_published_row(id, date) })
     and any date: Date { not now.ledger.readings_on(id, date).is_empty() }
+}
+
+fn replaced_feed() -> Failure {
+  warning: LogLine = "days which the feed no longer has will be removed"
+  :server("the feed was replaced or rewound, so run a rebuild, but note that {warning}")
+}
+
+fn empty_feed() -> Failure {
+  :server("the feed has no changes, which would remove every published day: mend the feed")
 }
 
 fn short_list(missing: [Text]) -> Failure {
@@ -326,6 +335,8 @@ fn run(mode: Mode, path: Path) {
   before = state.published_rows()
   if mode is :rebuild { state = State { ..State.new(), history: state.history } }
   recomputed = catch_up(servers, edit state)
+  if state.position.sequence == 0 and not before.is_empty() { fail empty_feed() }
+
   state.held_from = today
   after = state.published_rows()
   revised = state.history.record(before, after, today)
