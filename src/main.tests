@@ -17,18 +17,26 @@ with scenarios
 
 // ## The fake servers
 
+// One server gives at most `count` answers in any `period`, and answers the rest with 429.
+data RateLimit { peer: Text, count: Int = 2, period: Duration = 1s, retry_after: Text? = none }
+
 shared type FakeServers {
   feed_name: Text = "main",
   changes: List<Text> = [],
   ratings: Map<Text, Text> = Map(),
+  page_size: Size = 3,
+  limit: RateLimit? = none,
+  counted: List<Moment> = [],
 }
 
 FakeServers is Peers {
   fn respond(edit self, request: PeerRequest) -> FakeResponse {
+    if @over_limit(request) is some(refused) { return refused }
+
     body = match (request.peer[..], request.route[..]) {
       ("levels", ["GET", "changes"]) => {
         after = request.query.get("after")?.to_int() else return FakeResponse { status: 400 }
-        page = @changes[min(after, @changes.size)..].first_items(3)
+        page = @changes[min(after, @changes.size)..].first_items(@page_size)
         json.object()
           .put("feed", @feed_name)
           .put("latest", @changes.size)
@@ -42,6 +50,26 @@ FakeServers is Peers {
 
     FakeResponse { body }
   }
+}
+
+fn FakeServers.over_limit(edit self, request: PeerRequest) -> FakeResponse? {
+  limit = try @limit
+  if request.peer != limit.peer or request.route == ["GET", "stations"] { return none }
+  @counted.retain(earlier => request.at - earlier < limit.period)
+  if @counted.size < limit.count {
+    @counted.push(request.at)
+    return none
+  }
+
+  var refused = FakeResponse { status: 429 }
+  if limit.retry_after is some(value) { refused.headers.push(("retry-after", value)) }
+  refused
+}
+
+// The feed then sends one change to a page.
+fn FakeServers.set_limit(edit self, limit: RateLimit) {
+  @limit = limit
+  @page_size = 1
 }
 
 // Adds a reading to the feed, or a withdrawal if there's no level.
@@ -1470,6 +1498,34 @@ test "the rating server's address isn't optional" {
 test "a wrong argument is refused" {
   with_servers(() => {
     expect run_command(each("update", "refresh out")).exit_code == 2
+  })
+}
+
+// ## Rate limits
+
+fn send_stations(count: Int) {
+  for number in 0..count {
+    Peers.set_rating("station-{number}", with_sensors("[{sensor_json}]"))
+    read_by_sensor("03-01T12:00", 5, id: "station-{number}")
+  }
+}
+
+test "a run gets through either server at 2 requests a second" {
+  with_servers(() => {
+    count = each(10, 40)
+    send_stations(count)
+    retry_after: Text? = if each(true, false) { "1" } else { none }
+    Peers.set_limit(RateLimit { peer: each("ratings", "levels"), retry_after })
+    expect run_command("update out") == summary(count, count, 0)
+    expect published_rows() == List.filled(count, sound_day)
+  })
+}
+
+test "a run saves nothing if every request for a rating gets 429" {
+  with_servers(() => {
+    send_stations(10)
+    Peers.set_limit(RateLimit { peer: "ratings", count: 0, retry_after: "1" })
+    expect refusal("update", 1).contains("429")
   })
 }
 
