@@ -18,7 +18,14 @@ with scenarios
 // ## The fake servers
 
 // One server gives at most `count` answers in any `period`, and answers the rest with 429.
-data RateLimit { peer: Text, count: Int = 2, period: Duration = 1s, retry_after: Text? = none }
+data RateLimit {
+  peer: Text,
+  count: Int = 2,
+  period: Duration = 1s,
+  retry_after: Text? = none,
+  counts_refusals: Bool = false,
+  counts_list: Bool = false,
+}
 
 shared type FakeServers {
   feed_name: Text = "main",
@@ -27,6 +34,7 @@ shared type FakeServers {
   page_size: Size = 3,
   limit: RateLimit? = none,
   counted: List<Moment> = [],
+  delay_ms: Int = 0,
 }
 
 FakeServers is Peers {
@@ -48,20 +56,20 @@ FakeServers is Peers {
       else => return FakeResponse { status: 404 }
     }
 
-    FakeResponse { body }
+    FakeResponse { body, delay_ms: @delay_ms }
   }
 }
 
 fn FakeServers.over_limit(edit self, request: PeerRequest) -> FakeResponse? {
   limit = try @limit
-  if request.peer != limit.peer or request.route == ["GET", "stations"] { return none }
+  if request.peer != limit.peer { return none }
+  if request.route == ["GET", "stations"] and not limit.counts_list { return none }
   @counted.retain(earlier => request.at - earlier < limit.period)
-  if @counted.size < limit.count {
-    @counted.push(request.at)
-    return none
-  }
+  is_allowed = @counted.size < limit.count
+  if is_allowed or limit.counts_refusals { @counted.push(request.at) }
+  if is_allowed { return none }
 
-  var refused = FakeResponse { status: 429 }
+  var refused = FakeResponse { status: 429, delay_ms: @delay_ms }
   if limit.retry_after is some(value) { refused.headers.push(("retry-after", value)) }
   refused
 }
@@ -71,6 +79,8 @@ fn FakeServers.set_limit(edit self, limit: RateLimit) {
   @limit = limit
   @page_size = 1
 }
+
+fn FakeServers.set_delay(edit self, delay: Duration) { @delay_ms = delay.ms() }
 
 // Adds a reading to the feed, or a withdrawal if there's no level.
 fn FakeServers.send(edit self, id: Str, time: Moment, source: Str, level: rating.Meters?) {
@@ -1526,6 +1536,113 @@ test "a run saves nothing if every request for a rating gets 429" {
     send_stations(10)
     Peers.set_limit(RateLimit { peer: "ratings", count: 0, retry_after: "1" })
     expect refusal("update", 1).contains("429")
+  })
+}
+
+type Peer = levels | ratings
+type StationCount = Int where 1 <= it <= 30
+type Latency = Int where 0 <= it <= 1500  // In milliseconds.
+
+// Ways to allow 2 requests a second.
+table Window | count: Int | period: Duration {
+  even       | 1          | 500ms
+  second     | 2          | 1s
+  burst      | 10         | 5s
+}
+
+table Hint   | retry_after: Str? {
+  absent     | none
+  zero       | "0"
+  one        | "1"
+  generous   | "60"
+  past       | "Wed, 21 Oct 2015 07:28:00 GMT"
+  unreadable | "soon"
+}
+
+test "however a server keeps to 2 requests a second, a run publishes what it would with no limit" (
+  peer: Peer,
+  window: Window,
+  hint: Hint,
+  counts_refusals: Bool,
+  stations: StationCount,
+  latency: Latency,
+) {
+  set_time_limit(120s)
+  with_servers(() => {
+    send_stations(stations)
+    for number in 0..stations by 3 { read_by_hand("03-01T12:00", 6, id: "station-{number}") }
+    unlimited = run_command("update free")
+    expect unlimited == summary(stations, stations, 0)
+
+    Peers.set_delay(1ms * latency)
+    Peers.set_limit(RateLimit {
+      peer: peer.name,
+      count: window.count,
+      period: window.period,
+      retry_after: hint.retry_after,
+      counts_refusals,
+      counts_list: true,
+    })
+
+    expect run_command("update out") == unlimited
+    expect read_file("out/flows.csv") == read_file("free/flows.csv")
+    expect read_file("out/revised.csv") == read_file("free/revised.csv")
+    expect listed_faults() == listed_faults("free")
+  })
+}
+
+test "a run gets through a limit even if that takes over five minutes" {
+  set_time_limit(120s)
+  with_servers(() => {
+    send_stations(700)
+
+    // At half a second an answer, one request after another could keep all the others out.
+    (count, period, delay) = each((1, 500ms, 500ms), (2, 1s, 0s), (120, 1m, 0s))
+    Peers.set_delay(delay)
+    Peers.set_limit(RateLimit { peer: each("ratings", "levels"), count, period })
+    expect run_command("update out") == summary(700, 700, 0)
+  })
+}
+
+type SlowSeconds = Int where 0 <= it <= 59
+
+test "a server that answers nothing but 429 ends the run within five minutes" (
+  peer: Peer,
+  retry_after: u16?,
+  seconds_to_answer: SlowSeconds,
+) {
+  set_time_limit(120s)
+  with_servers(() => {
+    publish_and_correct()
+    headers: List<(Text, Text)> = if retry_after is some(n) { [("retry-after", "{n}")] } else { [] }
+    path = if peer is :ratings { each("/", "/rating") } else { "/" }
+    delay = 1s * seconds_to_answer
+    set_peer_behavior(peer.name, Behavior { response: :status(429), path, headers, delay })
+
+    began = Clock.now()
+    expect refusal("update", 1).contains("429")
+    expect Clock.now() - began < 5m
+  })
+}
+
+test "a run that meets no limit waits for nothing but answers, eight ratings at a time" {
+  with_servers(() => {
+    send_stations(24)
+    Peers.set_delay(1s)
+    began = Clock.now()
+    expect run_command("update out") == summary(24, 24, 0)
+
+    // That's eight pages, the list, and three rounds of ratings.
+    expect 12s <= Clock.now() - began < 12.5s
+  })
+}
+
+test "any other failure still ends a run after four quick tries" {
+  with_servers(() => {
+    set_peer("levels", each(:status(502), :status(503), :status(504)))
+    (began, since) = (Clock.now(), checkpoint())
+    expect run_command("update out").exit_code == 1
+    expect since.outgoing_calls("GET /changes").size == 4 and Clock.now() - began < 1s
   })
 }
 
