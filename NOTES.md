@@ -58,6 +58,8 @@ None.
 - If the list lacks stations with published flows, the message counts just those, even if others
   have lost their zeros or tables too.
 - A 404 from either server is a failure.
+- A request that gets 429 has 250 s in all, apart from its wait behind others that got one. If
+  Retry-After asks for longer than is left, the run fails at once.
 - Only the first unreadable change is reported. If its number can't be read, the message gives that
   of the change before it. A page that isn't JSON in UTF-8 is reported as a whole, though a NaN is
   traced to its change.

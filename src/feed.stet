@@ -3,14 +3,14 @@ import error
 import json { Json }
 import system
 import time { Date }
-import web
 import ./calendar
 import ./ledger { Change, Ledger, have_same_readings, is_applied }
 import ./rating { Meters }
 import ./readings { Reading, Source, same_members_are_equal }
 import ./rounding { Rounded }
+import ./service { Service }
 
-pub type Feed { api: web.Client }
+pub type Feed { api: Service }
 
 pub type Sequence = Int where it >= 0
 
@@ -37,9 +37,7 @@ pub data ReadingEntry {
 
 pub data WithdrawalEntry { sequence: Sequence, station: StationId, time: Moment, source: Source }
 
-pub fn at(url: Url) -> Feed {
-  Feed { api: web.Client { site: web.site(url), timeout: 60s, retry: web.Retry {} } }
-}
+pub fn at(url: Url) -> Feed { Feed { api: service.at(url) } }
 
 // Applies each change after `start` in order, and returns the position that it reached. It stops at
 // what was the latest change when it began, so that a busy feed can't keep it going forever.
@@ -99,15 +97,8 @@ fn Feed.read_page(self, edit position: Position, edit ledger: Ledger) -> Sequenc
   page.latest
 }
 
-// This asks as `get_json` does, but keeps the body, to say which change is at fault.
 fn Feed.fetch(self, after: Sequence) -> Page {
-  request = web.Request {
-    headers: [("accept", "application/json")],
-    decompress: true,
-    allow_close_delimited: true,
-  }
-
-  response = @api.request("/changes?after={after}", request)
+  response = @api.get("/changes?after={after}")
   response.parse_json<Page>() catch e { fail first_unreadable(response.body, after) else e }
 }
 

@@ -1,3 +1,4 @@
+import web
 import ./daily
 import ./helpers { march, sample_rating }
 
@@ -59,8 +60,8 @@ test "readings and withdrawals come in order, across pages and gaps in the numbe
 test "a page is asked for just as any other JSON is" {
   var http = web.FakeHttp { replies: List.filled(2, web.reply(200, page(0, []))) }
   with Http = edit http {
-    levels = at("https://levels.example")
-    expect levels.fetch(0) == levels.api.get_json<Page>("/changes?after=0")
+    plain = web.Client { site: web.site("https://levels.example"), timeout: 60s }
+    expect at("https://levels.example").fetch(0) == plain.get_json<Page>("/changes?after=0")
   }
 
   expect http.sent[0] == http.sent[1]

@@ -1625,6 +1625,17 @@ test "a server that answers nothing but 429 ends the run within five minutes" (
   })
 }
 
+test "Retry-After is obeyed, unless it asks for longer than a run would wait" {
+  with_servers(() => {
+    send_stations(2)
+    (retry_after, exit_code, wait) = each(("200", 0, 200s), ("3600", 1, 0s))
+    Peers.set_limit(RateLimit { peer: each("ratings", "levels"), count: 1, retry_after })
+    began = Clock.now()
+    expect run_command("update out").exit_code == exit_code
+    expect wait <= Clock.now() - began < wait + 1s
+  })
+}
+
 test "a run that meets no limit waits for nothing but answers, eight ratings at a time" {
   with_servers(() => {
     send_stations(24)

@@ -2,13 +2,13 @@
 import error
 import json { Json }
 import tasks
-import web
 import ./rating { Rating }
 import ./rounding { Rounded }
+import ./service { Service }
 
 const max_calls_at_once = 8
 
-pub type RatingServer { api: web.Client }
+pub type RatingServer { api: Service }
 
 data Index is Json { stations: List<Text> }
 
@@ -31,9 +31,7 @@ data SentSensor {
   tolerance: Rounded,
 }
 
-pub fn at(url: Url) -> RatingServer {
-  RatingServer { api: web.Client { site: web.site(url), timeout: 60s, retry: web.Retry {} } }
-}
+pub fn at(url: Url) -> RatingServer { RatingServer { api: service.at(url) } }
 
 // Fetches the ratings of those of the stations that have one. Only the server's index can say that
 // a station has none. If a 404 could, a mistyped address would blank every published flow.
@@ -61,10 +59,15 @@ pub fn RatingServer.ratings(self, ids: [Text]) -> Map<Text, Rating> {
   Map.of_pairs(fetched)
 }
 
-fn RatingServer.fetch_index(self) -> List<Text> { @api.get_json<Index>("/stations").stations }
+fn RatingServer.fetch_index(self) -> List<Text> {
+  @api.get("/stations").parse_json<Index>().stations
+}
 
 fn RatingServer.fetch_rating(self, id: Text) -> Rating {
-  json.decode<Rating>(json.encode(@api.get_json<SentRating>("/rating?station={id}"))) catch e {
+  {
+    sent = @api.get("/rating?station={id}").parse_json<SentRating>()
+    json.decode<Rating>(json.encode(sent))
+  } catch e {
     fail error.other("station {id}: {e}")
   }
 }
