@@ -23,6 +23,9 @@ class Network:
         self.stations = [f"station-{number + 1}" for number in range(station_count)]
         self.reading_count = station_count * day_count * READINGS_A_DAY
         self.corrections = []
+        self.refusal_headers = None  # If it's set, 2 requests a second are allowed.
+        self.answered_at = []
+        self.lock = threading.Lock()
         points = [{"height": 10 + meters, "flow": 20000 + 700 * meters**2} for meters in range(16)]
         self.ratings = {
             station: {
@@ -44,6 +47,17 @@ class Network:
             "level": round(7 + 6 * math.sin(station + step / READINGS_A_DAY / 58), 3),
         }
 
+    def is_over_limit(self):
+        if self.refusal_headers is None:
+            return False
+        with self.lock:
+            now = time.monotonic()
+            self.answered_at = [earlier for earlier in self.answered_at if now - earlier < 1]
+            if len(self.answered_at) == 2:
+                return True
+            self.answered_at.append(now)
+            return False
+
     def answer(self, path, query):
         if path == "/stations":
             return {"stations": list(self.ratings)}
@@ -59,6 +73,12 @@ class Network:
 def serve(network, port):
     class Handler(http.server.BaseHTTPRequestHandler):
         def do_GET(self):
+            if network.is_over_limit():
+                self.send_response(429)
+                for name, value in network.refusal_headers.items():
+                    self.send_header(name, value)
+                self.end_headers()
+                return
             url = urllib.parse.urlsplit(self.path)
             body = json.dumps(network.answer(url.path, dict(urllib.parse.parse_qsl(url.query))))
             self.send_response(200)
