@@ -17,16 +17,31 @@ Build it with `stet build`, which writes tmp/main. To try it on made-up readings
 
 `update` reads what's new, and suits a scheduled job. `rebuild` reads the whole feed and computes
 every day again. Both keep the list of revised days. The exit code is 1 if a server fails or sends
-something unusable, 2 for a wrong argument or setting, and 3 for a problem with the folder.
-
-`update` exits with 1 and saves nothing if a station has a published flow, still has a reading, and
-isn't on the rating server's list. `rebuild` accepts any list, so it's the way to retire a station.
-Its days are then flagged `no_zero`, like those of any other station that isn't listed.
+something unusable, 2 for a wrong argument, setting or clock, and 3 for a problem with the folder.
 
 In the summary, `days` counts the published rows, and `recomputed` includes days that are held back.
 
 The whole record is held in memory. With 14 million readings (40 stations for 10 years), an update
 took 2 s, or 3 s with a sensor at each station and two checks a day. No run needed more than 700 MB.
+
+## When a run refuses, or waits
+A refused run changes no file, so nothing is listed as revised once the cause is mended.
+
+- **A station has lost its zeros or its tables.** `update` exits with 1 if a station has a published
+  row, with or without a flow, still has a reading, and now has no zeros where the last saved run
+  had some, or no tables where it had some. A station that's off the list has neither. Mend the
+  server, or run `rebuild`, which accepts any list and any empty rating. That's the way to retire a
+  station. Its days are then flagged `no_zero`, like those of any other station that isn't listed.
+- **The clock has gone back.** `update` exits with 2, before it asks either server, if today's date
+  in UTC-4 is before that of the last saved run. An earlier hour of the same date is fine, and so is
+  a folder from a release that saved no date. Mend the clock, or run `rebuild` if the saved date is
+  the wrong one.
+- **The feed is empty.** `rebuild` exits with 1 if the feed has no changes at all and the folder has
+  a published row. So does `update`.
+
+**A rate limit makes a run slower,** and doesn't alter what it publishes. After a 429, the run waits
+a second, or longer if `Retry-After` says so, and asks again. That gets it through either server at
+2 requests a second. If a request still gets 429 after about four minutes, the run exits with 1.
 
 ## What it publishes
 **A day appears once it has ended,** at midnight in Amazon Time (UTC-4) by the machine's clock. The
@@ -103,7 +118,7 @@ changed. A response may be up to 16 MB.
 `GET $LEVELS_URL/changes?after=0` gives a page of the changes after that number, in rising order.
 Numbers are 1 or more, and may have gaps. `latest` is the number of the feed's last change. If its
 history is ever rewritten or restored from a backup, `feed` has to change, and `update` then asks
-for a rebuild.
+for a rebuild. That removes the days which the feed no longer has.
 
     {"feed": "main", "latest": 2, "changes": [
       {"sequence": 1, "type": "reading", "station": "obidos", "time": "2026-03-01T07:00:00-04:00",
@@ -152,8 +167,16 @@ either way. `lowest` can't exceed `highest`, and `tolerance` can't be negative.
   flows until the next, which revises them.
 - **A sensor's range has to cover the river's.** A real flood above `highest` is set aside and not
   flagged, so its day's screened flow comes from the lower readings alone.
-- **The machine's clock is trusted.** One that's ahead publishes a day early. One that's set back
-  past midnight takes published days out again. They're listed as removed, and when they're back.
+- **Any other change to a rating is believed,** even one that leaves days uncovered or drops every
+  sensor. So is an empty rating for a station with no published row, whose days are then flagged.
+- **A feed with any change is believed.** If it's only partly restored, or has dropped its oldest
+  changes, `rebuild` removes the days that it lacks, and lists them.
+- **The machine's clock is otherwise trusted.** One that's ahead publishes a day early, and once
+  it's put right, `update` refuses until that date or a `rebuild`. A rebuild believes any clock, and
+  so does the first update of a folder with no saved date. One that's set back then takes published
+  days out again. They're listed as removed, and when they're back.
+- **The refusals go by state.bin.** They don't protect a flows.csv that's alone in its folder, or
+  the rows that were published since state.bin was backed up.
 - **Earlier releases can't read a folder that this one has saved,** and call it damaged. To go back,
   restore the folder too.
 - **A station's name needs one spelling,** on both servers, since names are compared byte by byte.
@@ -197,9 +220,16 @@ Proved, for every input:
 - **Holding back.** No run publishes a row for a day that hasn't ended. Every ended day that has
   readings is published, with the row that all of them give, on the same two assumptions. A held day
   is only listed as revised if it had been published.
-- **The list of stations.** An update only succeeds if each station that has a published flow, and
-  still has a reading, is on the list. So it never blanks a published flow because its station is
-  missing. Flows that were taken out by a clock that was set back don't count as published.
+- **Lost zeros and tables.** An update only succeeds if each station that has a published row, and
+  still has a reading, has some zeros if it had some, and some tables if it had some. So it never
+  changes a published row because its station has lost all of either. Nor does it blank a published
+  flow because its station is off the list. Rows that a rebuild has held back again don't count as
+  published.
+- **The clock.** Each run saves its date, and no update succeeds on a date before the saved one. If
+  the folder has a saved date, an update never takes out a published day that still has a row. The
+  clock is refused for no other reason, and then no server is asked and nothing is saved.
+- **An empty feed.** If the folder has a published row, and the feed says that it has no changes,
+  neither command saves anything.
 - **Recomputing.** A day's row is only worked out again if a change altered its readings, or one of
   them has another zero or table, or was set aside or brought back. That happens at most once in a
   run, and `recomputed` counts just that work. It's only tested that an update reads just the new
@@ -217,8 +247,9 @@ last run was cut short, and behind it if state.bin came from a backup.
 
 Only tested, by examples, a plain model and simulated failures:
 - that the right addresses are requested, that their JSON is read correctly, and that a good answer
-  is accepted, even with a level that's too large to keep, or a list that lacks only stations that
-  needn't be on it;
+  is accepted, even with a level that's too large to keep, a list that lacks only stations that
+  needn't be on it, or an empty rating or feed that may be empty;
+- that a run gets through a rate limit, and ends within five minutes if it gets nothing but 429;
 - that each number is rounded as described, so that extra decimal places give just what the rounded
   value gives;
 - that a day begins at midnight in Amazon Time, and that the run's time comes from the clock, both
@@ -226,7 +257,7 @@ Only tested, by examples, a plain model and simulated failures:
 - that flows.csv, revised.csv and `faults` show every line once, in order and with the right cells,
   including a blank flow for a flagged or `sensor_fault` day;
 - that a folder from an earlier release carries on;
-- the files' names, the summary line, and what a message says;
+- the files' names, the summary line, the exit codes, and what a message says;
 - that a crash, a power cut or a second run at the same time loses nothing, and leaves flows.csv
   with one whole update.
 
