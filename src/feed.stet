@@ -66,6 +66,8 @@ pub fn Feed.follow(self, start: Position, edit ledger: Ledger) -> Position {
   var position = start
   goal = @read_page(edit position, edit ledger)
   while position.sequence < goal {
+    invariant if goal == 0 { position.sequence == 0 and was_empty() } else { not was_empty() }
+
     // The ledger and the position move together, a page at a time.
     invariant every log: List<Entry> {
       if was_served(log) and has_readings_of(old ledger, log, start.sequence) {
@@ -143,6 +145,7 @@ fn Page.apply(self, after: Sequence, edit ledger: Ledger) -> Sequence {
   }
 
   claim if succeeds { Ledger.apply.calls.size == @changes.size }
+  claim if succeeds { result == after or after < result <= @latest }
 
   claim every log: List<Entry> {
     if succeeds and is_page_of(log, after, self) and has_readings_of(old ledger, log, after) {
