@@ -1,7 +1,6 @@
 // These tests run the real main against two fake servers, on a simulated machine. Each one begins
 // on 2027-03-01.
 import codec
-import csv
 import server/scenarios {
   Behavior, CommandResult, FakeResponse, PeerRequest, Peers, check_concurrent, checkpoint,
   move_clock, peer_address, read_file, read_file_bytes, remove_file, wait, run_command, set_peer,
@@ -11,68 +10,25 @@ import time
 import ./helpers { Noise, at, sample_rating_json }
 import ./model { Lag, Level, Model, Part, Shift, Site, Slot, Survey, Tick, Today }
 import ./rating
+import ./scenes/support/levels {
+  noon_reading, read_at_noon, read_by_hand, read_by_sensor, read_in_2062,
+}
+import ./scenes/support/ratings {
+  empty_rating_json, list_both_stations, list_sensor, sensor_json, straight_rating_json,
+  with_sensors, without,
+}
+import ./scenes/support/runs {
+  lines_of, listed_faults, published_rows, refusal, run_at, saved_files, set_clock, summary,
+  with_servers,
+}
 import ./scenes/support/servers { FakeServers, RateLimit, serve_page }
+import ./scenes/support/setups {
+  checked_day, corrected_flows, corrections, failed_check, faulty_day, hold_the_third,
+  publish_and_correct, publish_failed_check, publish_two_days, send_sound_week, send_three_days,
+  sound_day, sound_week, week_with_failed_check,
+}
 
 with scenarios, Peers = FakeServers.new()
-
-fn with_servers(scene: fn()) {
-  variables: [Str] = [
-    "LEVELS_URL={peer_address("levels")}",
-    "RATINGS_URL={peer_address("ratings")}",
-  ]
-  scenarios.run(main, autostart: false, settings: variables, scene)
-}
-
-fn read_by_hand(local_time: Str, level: rating.Meters?, id: Str = "obidos") {
-  Peers.send(id, at(local_time), "manual", level)
-}
-
-// Three days at one station, on either side of the gauge's move and the riverbed's shift.
-fn send_three_days() {
-  Peers.set_rating("obidos", sample_rating_json)
-  read_by_hand("03-01T07:00", 4)
-  read_by_hand("03-01T17:00", 6)
-  read_by_hand("03-11T12:00", 5)
-  read_by_hand("03-21T12:00", 5)
-}
-
-// The lines of a published file, without its header or its quotes.
-fn lines_of(path: Str) -> List<Text> {
-  text = read_file(path) else panic("{path} is missing")
-  rows = csv.rows(text, ',') catch e { panic("{path} isn't CSV: {e}") }
-  rows[1..].map(cells => cells.join(","))
-}
-
-// The bytes of each file that a run keeps.
-fn saved_files() -> List<List<u8>?> {
-  ["state.bin", "revised.csv", "flows.csv"].map(name => read_file_bytes("out/{name}"))
-}
-
-// From 2020 on, the zero is at 10 m, and the flow rises from 0 at 10 m to 1,000 at 20 m.
-const straight_rating_json = `
-  {
-    "zeros": [{"from": "2020-01-01T00:00:00-04:00", "elevation": 10}],
-    "tables": [{
-      "from": "2020-01-01T00:00:00-04:00",
-      "points": [{"height": 10, "flow": 0}, {"height": 20, "flow": 1000}]
-    }]
-  }
-  `
-
-fn list_both_stations() {
-  for id in ["manaus", "obidos"] { Peers.set_rating(id, straight_rating_json) }
-}
-
-// Sends an automatic reading on this day of March, with its level just as it's written here.
-fn read_at_noon(id: Str, day: Int, level: Str) {
-  Peers.send_json(noon_reading(Peers.changes.size + 1, id, day, level))
-}
-
-fn noon_reading(sequence: Int, id: Str, day: Int, level: Str) -> Text {
-  "\{\"sequence\": {sequence}, \"type\": \"reading\", \"station\": \"{id}\", "
-    + "\"time\": \"2026-03-{day.zero_pad(2)}T12:00:00-04:00\", \"source\": \"automatic\", "
-    + "\"level\": {level}}"
-}
 
 // ## Publishing flows
 
@@ -464,34 +420,6 @@ test "a listed station that has no zeros is flagged, once a rebuild has accepted
 
 // ## Ratings that have lost their zeros or their tables
 
-fn publish_two_days() {
-  list_sensor()
-  for day in [1, 2] { read_by_sensor("03-0{day}T12:00", 5) }
-  expect run_command("update out") == summary(2, 2, 0)
-  expect published_rows() == [sound_day, sound_day]
-}
-
-// Runs a command that has to exit with this code and change no file, and returns its message.
-fn refusal(command: Str, exit_code: Int) -> Text {
-  saved = saved_files()
-  run = run_command("{command} out")
-  expect run.exit_code == exit_code and run.stdout.is_empty()
-  expect saved_files() == saved
-  run.stderr
-}
-
-const empty_rating_json = `{"zeros": [], "tables": []}`
-
-// Empties these lists, by moving what's in them to fields that are ignored.
-fn without(lists: [Str], rating_json: Str) -> Text {
-  var emptied: Text = rating_json
-  for name in lists {
-    emptied = emptied.replace("\"{name}\":", "\"{name}\": [], \"old_{name}\":")
-  }
-
-  emptied
-}
-
 fn list_sensor_without(lists: [Str]) {
   Peers.set_rating("obidos", without(lists, with_sensors("[{sensor_json}]")))
 }
@@ -584,15 +512,6 @@ test "a station that has only flags has to be listed too" {
 
 // ## Sensors
 
-const sensor_json =
-  `{"from": "2020-01-01T00:00:00-04:00", "lowest": -1, "highest": 15, "tolerance": 0.1}`
-
-fn with_sensors(sensors: Str, rating_json: Str = straight_rating_json) -> Text {
-  rating_json.replace(`"tables"`, "\"sensors\": {sensors}, \"tables\"")
-}
-
-fn list_sensor(sensor: Str = sensor_json) { Peers.set_rating("obidos", with_sensors("[{sensor}]")) }
-
 test "a rating's sensors may be empty or null" {
   with_servers(() => {
     read_at_noon("obidos", 1, "5")
@@ -640,28 +559,6 @@ test "a sensor that's incomplete, impossible or overlaps another stops an update
     expect run.stderr.contains("obidos") and run.stderr.contains(fault)
     expect listed_faults() == [failed_check]
   })
-}
-
-fn read_by_sensor(local_time: Str, level: rating.Meters?, id: Str = "obidos") {
-  Peers.send(id, at(local_time), "automatic", level)
-}
-
-// The last three cells of each row of a station whose name has no comma.
-fn published_rows() -> List<Text> {
-  lines_of("out/flows.csv").map(line => line.split(',').list()[2..].join(","))
-}
-
-// The lines that `faults` prints after its header.
-fn listed_faults(folder_name: Str = "out") -> List<Text> {
-  run = run_command("faults {folder_name}")
-  lines = run.stdout.lines().map(line => "{line}")
-  expect run.exit_code == 0 and run.stderr.is_empty() and run.stdout.ends_with("\n")
-  expect lines[0] == "station,time,fault,sensor_level,hand_level"
-  lines[1..]
-}
-
-fn summary(days: Int, recomputed: Int, revised: Int) -> CommandResult {
-  CommandResult { stdout: "days: {days}, recomputed: {recomputed}, revised: {revised}\n" }
 }
 
 test "an automatic reading that's out of range is set aside, and a hand reading never is" {
@@ -751,50 +648,6 @@ test "a hand reading is compared with the nearest automatic one that's in range"
     expect published_rows() == [row]
     expect listed_faults() == faults.map(fault => "obidos,2026-03-01T12:00:00-04:00,{fault}")
   })
-}
-
-const sound_day: Text = "500.000,fair,automatic"
-const checked_day: Text = "500.000,fair,mixed"
-const faulty_day: Text = ",sensor_fault,automatic"
-
-const sound_week: List<Text> = [
-  sound_day,
-  checked_day,
-  sound_day,
-  sound_day,
-  sound_day,
-  checked_day,
-  sound_day,
-]
-
-const week_with_failed_check: List<Text> = [
-  sound_day,
-  checked_day,
-  faulty_day,
-  "600.000,screened_fair,manual",
-  faulty_day,
-  checked_day,
-  sound_day,
-]
-
-const failed_check: Text = "obidos,2026-03-04T12:00:00-04:00,disagrees,5.000,6.000"
-
-fn send_sound_week() {
-  for day in 1..=7 { read_by_sensor("03-0{day}T12:00", 5) }
-  for day in [2, 6] { read_by_hand("03-0{day}T12:00", 5) }
-}
-
-// Publishes a week in which two checks pass, and then revises it with one that fails between them.
-fn publish_failed_check() {
-  list_sensor()
-  send_sound_week()
-  expect run_command("update out") == summary(7, 7, 0)
-  expect published_rows() == sound_week
-
-  read_by_hand("03-04T12:00", 6)
-  expect run_command("update out") == summary(7, 3, 3)
-  expect published_rows() == week_with_failed_check
-  expect listed_faults() == [failed_check]
 }
 
 test "a failed check reaches to the checks on either side, until it's corrected" {
@@ -944,22 +797,6 @@ test "listing the faults needs a saved run, and no setting" {
 
 // ## Holding a day back until it has ended
 
-fn set_clock(now: Moment) { move_clock(now - Clock.now()) }
-
-fn run_at(local_time: Str, command: Str = "update") -> CommandResult {
-  set_clock(at(local_time))
-  run_command("{command} out")
-}
-
-// The sensor reads 5 on each of three days, and a run at 13:00 on the third holds that one back.
-fn hold_the_third() {
-  list_sensor()
-  for day in 1..=3 { read_by_sensor("03-0{day}T12:00", 5) }
-  expect run_at("03-03T13:00") == summary(2, 3, 0)
-  expect lines_of("out/flows.csv")
-    == ["obidos,2026-03-01,{sound_day}", "obidos,2026-03-02,{sound_day}"]
-}
-
 test "a day is news at midnight in Amazon Time, and only a change after that is a revision" {
   with_servers(() => {
     hold_the_third()
@@ -994,11 +831,6 @@ test "a held day's check revises earlier days at once, and its fault is listed" 
     expect run_at("03-04T01:00") == summary(3, 0, 0)
     expect published_rows() == [faulty_day, faulty_day, "600.000,screened_fair,manual"]
   })
-}
-
-fn read_in_2062(level: rating.Meters?) {
-  mistyped = time.parse("2062-03-03T12:00:00-04:00") else panic("that's a time")
-  Peers.send("obidos", mistyped, "automatic", level)
 }
 
 test "a day in the future is held back too, and withdrawing it isn't a revision" {
@@ -1555,26 +1387,6 @@ test "any other failure still ends a run after four quick tries" {
 }
 
 // ## Crashes, and runs that overlap
-
-// Publishes three days, and then sends corrections that revise two of them.
-fn publish_and_correct() {
-  send_three_days()
-  expect run_command("update out").exit_code == 0
-  read_by_hand("03-01T17:00", 9)
-  read_by_hand("03-01T07:00", none)
-  read_by_hand("03-01T17:00", 8)
-  read_by_hand("03-11T12:00", none)
-}
-
-const corrected_flows: List<Text> = [
-  "obidos,2026-03-01,800.000,poor,manual",
-  "obidos,2026-03-21,600.000,fair,manual",
-]
-
-const corrections: List<Text> = [
-  "1,2027-03-01,obidos,2026-03-01,500.000,fair,manual,800.000,poor,manual",
-  "1,2027-03-01,obidos,2026-03-11,300.000,fair,manual,,,",
-]
 
 test "whatever fails, the flows are all old or all new, and each revision is listed once" {
   set_time_limit(120s)
