@@ -1,6 +1,5 @@
 // These tests run the real main against two fake servers, on a simulated machine. Each one begins
 // on 2027-03-01.
-import codec
 import server/scenarios {
   Behavior, CommandResult, FakeResponse, PeerRequest, Peers, check_concurrent, checkpoint,
   move_clock, peer_address, read_file, read_file_bytes, remove_file, wait, run_command, set_peer,
@@ -13,6 +12,7 @@ import ./rating
 import ./scenes/support/levels {
   noon_reading, read_at_noon, read_by_hand, read_by_sensor, read_in_2062,
 }
+import ./scenes/support/old_folders { folder_before_holding_back, folder_before_sensors, restore }
 import ./scenes/support/ratings {
   empty_rating_json, list_both_stations, list_sensor, sensor_json, straight_rating_json,
   with_sensors, without,
@@ -790,7 +790,7 @@ test "listing the faults needs a saved run, and no setting" {
     run = run_command("faults out")
     expect run.exit_code == 3 and run.stdout.is_empty() and run.stderr.contains("no saved run")
 
-    write_file("out/state.bin", earlier_state())
+    restore(folder_before_sensors)
     expect listed_faults().is_empty()
   })
 }
@@ -924,19 +924,9 @@ test "a run that reads the feed before midnight leaves that day to the next one"
 
 // ## Held days that had already been published
 
-// The last release that held nothing back saved this at 13:00 on March 3.
-const unheld_state_base64 = """
-  g67LRd3w8oK0xkneYkZvYmlkb3MZI1BgghDNK9NEbWFpbgOBmkdiRm9iaWRvc4MbJNPK2eJmGSFQgnVZO5+CCIEv6sJdqxog
-  oQfAYFjAP0KBelShAxcyRHzYxsA/QhmIExwAsOsOChkjUIJ1WTufggiBL+rCXasaIKEHwGBYwD9CgXpUoQMXMkR82MbAP0IZ
-  iBMcALDrDgoZgIOCdVk7n4IIgS/qwl2rGiChB8BgWMA/QoF6VKEDFzJEfNjGwD9CGYgTHACw6w4KYIMYL00vT1GhA7gVjC/6
-  mx4A0EgcDJsFGRAn4KEDuBX6m1PbHgDQSBwMmwXgogL/bl2rGRAnABkgThpAQg+hBbgVCyM6XqaF+pseANBIHAybBTnnAxhk
-  GZg64GwlRZo=
-  """
-
-// That run published the 1st, the 3rd and a day in 2062, each from one reading of 5.
-fn restore_unheld_folder() {
-  saved = codec.from_base64(unheld_state_base64.replace("\n", "")) else panic("it's base64")
-  write_file("out/state.bin", saved)
+// Restores that folder, and gives the servers what they had when it was saved.
+fn resume_from_before_holding_back() {
+  restore(folder_before_holding_back)
   list_sensor()
   for day in [1, 3] { read_by_sensor("03-0{day}T12:00", 5) }
   read_in_2062(5)
@@ -944,7 +934,7 @@ fn restore_unheld_folder() {
 
 test "a held day that an earlier release published is listed as it goes, and as it comes back" {
   with_servers(() => {
-    restore_unheld_folder()
+    resume_from_before_holding_back()
     (command, recomputed) = each(("update", 0), ("rebuild", 3))
     expect run_at("03-03T14:00", command) == summary(1, recomputed, 2)
     expect lines_of("out/flows.csv") == ["obidos,2026-03-01,{sound_day}"]
@@ -966,7 +956,7 @@ test "a held day that an earlier release published is listed as it goes, and as 
 
 test "a day that an earlier release published in part is revised if it has ended since" {
   with_servers(() => {
-    restore_unheld_folder()
+    resume_from_before_holding_back()
     read_by_sensor("03-03T18:00", 7)
     expect run_at("03-04T00:00") == summary(2, 1, 2)
     expect lines_of("out/revised.csv") == [
@@ -1029,60 +1019,25 @@ test "a rebuild accepts the clock, if it was the saved date that was wrong" {
 
 test "a folder from a release that saved no date is updated on any date" {
   with_servers(() => {
-    restore_unheld_folder()
+    resume_from_before_holding_back()
     expect run_at("03-02T12:00") == summary(1, 0, 2)
   })
 }
 
 // ## Folders from before there were sensors
 
-// The release before sensors saved this after both runs of `publish_failed_check`.
-const earlier_state_base64 = """
-  g67LRd3w8oK0xkneYkZvYmlkb3MZJ1ChAhsk4lyhBCsIp2bEgnvHGSRQggiBL+rCXasawCcJwGBYwMzmRm9iaWRvc4IIgS/q
-  wl2rGiChB8BgWMA/QhlZUYIQzSvTRG1haW4KgZpHYkZvYmlkb3OCGyTZ4m4ZIVCCdVk7n4IIgS/qwl2rGiChB8BgWMA/QoF6
-  VKEDFzJEfNjGwD9CGYgTHACw6w4KGSJQgnVZO5+CCIEv6sJdqxogoQfAYFjAzOaBelSiAxcyRHzYxsA/QhmIExwAsOsOCsBy
-  IBmIExwAsOsOChkjUIJ1WTufggiBL+rCXasaIKEHwGBYwD9CgXpUoQMXMkR82MbAP0IZiBMcALDrDgoZJFCCdVk7n4IIgS/q
-  wl2rGsAnCcBgWMDM5oF6VKIDFzJEfNjGwD9CGYgTHACw6w4KwHIgGXAXHACw6w4KGSVQgnVZO5+CCIEv6sJdqxogoQfAYFjA
-  P0KBelShAxcyRHzYxsA/QhmIExwAsOsOChkmUIJ1WTufggiBL+rCXasaIKEHwGBYwMzmgXpUogMXMkR82MbAP0IZiBMcALDr
-  DgrAciAZiBMcALDrDgoZJ1CCdVk7n4IIgS/qwl2rGiChB8BgWMA/QoF6VKEDFzJEfNjGwD9CGYgTHACw6w4KghgvTS+hA7gV
-  jC/6mx4A0EgcDJsFGRAn4KEDuBX6m1PbHgDQSBwMmwXgogL/bl2rGRAnABkgThpAQg8YCuJd
-  """
-
-fn earlier_state() -> List<u8> {
-  codec.from_base64(earlier_state_base64.replace("\n", "")) else panic("it's base64")
-}
-
-const earlier_revised = """
-  revision,revised_on,station,date,old_flow_m3s,old_quality,old_source,flow_m3s,quality,source
-  1,2027-01-07,obidos,2026-03-04,500.000,fair,automatic,600.000,fair,mixed
-
-  """
-
-const earlier_flows = """
-  station,date,flow_m3s,quality,source
-  obidos,2026-03-01,500.000,fair,automatic
-  obidos,2026-03-02,500.000,fair,mixed
-  obidos,2026-03-03,500.000,fair,automatic
-  obidos,2026-03-04,600.000,fair,mixed
-  obidos,2026-03-05,500.000,fair,automatic
-  obidos,2026-03-06,500.000,fair,mixed
-  obidos,2026-03-07,500.000,fair,automatic
-
-  """
-
 test "an earlier release's folder carries on without a rebuild, and keeps its revised days" {
   with_servers(() => {
-    write_file("out/state.bin", earlier_state())
-    write_file("out/revised.csv", earlier_revised)
-    write_file("out/flows.csv", earlier_flows)
+    restore(folder_before_sensors)
+    (flows, revised) = (read_file("out/flows.csv"), read_file("out/revised.csv"))
     Peers.set_rating("obidos", straight_rating_json)
     send_sound_week()
     read_by_hand("03-04T12:00", 6)
 
     expect listed_faults().is_empty()
     expect run_command("update out") == summary(7, 0, 0)
-    expect read_file("out/flows.csv") == earlier_flows
-    expect read_file("out/revised.csv") == earlier_revised
+    expect read_file("out/flows.csv") == flows
+    expect read_file("out/revised.csv") == revised
 
     list_sensor()
     expect run_command("update out") == summary(7, 3, 3)
