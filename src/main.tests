@@ -47,8 +47,7 @@ test "it publishes each day's flow and label, by station and date" {
     read_by_hand("03-05T07:00", 5)
     read_by_hand("03-05T07:00", none)
 
-    expect run_command("rebuild out")
-      == CommandResult { stdout: "days: 8, recomputed: 8, revised: 0\n" }
+    expect run_command("rebuild out") == summary(8, 8, 0)
     expect read_file("out/flows.csv") == """
       station,date,flow_m3s,quality,source
       obidos,2026-03-01,500.000,fair,manual
@@ -88,8 +87,7 @@ test "a broken sensor's level is flagged until it's withdrawn, and holds nothing
        "source": "automatic", "level": -3.4028235e+38}
       `)
     read_by_hand("03-02T12:00", 5)
-    expect run_command("update out")
-      == CommandResult { stdout: "days: 2, recomputed: 2, revised: 0\n" }
+    expect run_command("update out") == summary(2, 2, 0)
     expect lines_of("out/flows.csv")
       == ["obidos,2026-03-01,,below_table,automatic", "obidos,2026-03-02,500.000,fair,manual"]
 
@@ -105,12 +103,11 @@ test "a level with float noise is its rounded value, so correcting it to that ch
   with_servers(() => {
     list_both_stations()
     read_at_noon("obidos", 1, "5.1000000000000005")
-    expect run_command("update out")
-      == CommandResult { stdout: "days: 1, recomputed: 1, revised: 0\n" }
+    expect run_command("update out") == summary(1, 1, 0)
     expect lines_of("out/flows.csv") == ["obidos,2026-03-01,510.000,fair,automatic"]
 
     read_at_noon("obidos", 1, "5.1")
-    expect run_command("update out").stdout == "days: 1, recomputed: 0, revised: 0\n"
+    expect run_command("update out") == summary(1, 0, 0)
   })
 }
 
@@ -149,17 +146,14 @@ test "a rating is rounded before it's used, compared or checked" {
     expect lines_of("out/flows.csv") == ["obidos,2026-03-01,1000.000,fair,automatic"]
 
     list_both_stations()
-    expect run_command("update out").stdout == "days: 1, recomputed: 0, revised: 0\n"
+    expect run_command("update out") == summary(1, 0, 0)
 
-    saved = saved_files()
     Peers.set_rating(
       "obidos",
       noisy.replace(`"height": 10`, `"height": 10.0001`).replace("19.9996", "10.0004"),
     )
-    run = run_command("update out")
-    expect run.exit_code == 1 and run.stderr.contains("obidos")
-    expect run.stderr.contains("heights must rise")
-    expect saved_files() == saved
+    message = refusal("update", 1)
+    expect message.contains("obidos") and message.contains("heights must rise")
   })
 }
 
@@ -176,8 +170,7 @@ test "a rating's limits apply to its rounded numbers" {
     Peers.set_rating("obidos", straight_rating_json.replace(original, within))
     expect run_command("update out").exit_code == 0
     Peers.set_rating("obidos", straight_rating_json.replace(original, beyond))
-    run = run_command("update out")
-    expect run.exit_code == 1 and run.stderr.contains("station obidos")
+    expect refusal("update", 1).contains("station obidos")
   })
 }
 
@@ -225,16 +218,16 @@ test "a number with extra decimal places gives just what its rounded value gives
 test "an update reads only what's new, and recomputes only the days that it affects" {
   with_servers(() => {
     send_three_days()
-    expect run_command("update out").stdout == "days: 3, recomputed: 3, revised: 0\n"
-    expect run_command("update out").stdout == "days: 3, recomputed: 0, revised: 0\n"
+    expect run_command("update out") == summary(3, 3, 0)
+    expect run_command("update out") == summary(3, 0, 0)
 
     since = checkpoint()
     read_by_hand("03-01T17:00", none)
-    expect run_command("update out").stdout == "days: 3, recomputed: 1, revised: 1\n"
+    expect run_command("update out") == summary(3, 1, 1)
     expect since.outgoing_calls("GET /changes").size == 1
 
     Peers.set_rating("obidos", sample_rating_json.replace(`"elevation": 8`, `"elevation": 9`))
-    expect run_command("update out").stdout == "days: 3, recomputed: 2, revised: 2\n"
+    expect run_command("update out") == summary(3, 2, 2)
     expect lines_of("out/flows.csv") == [
       "obidos,2026-03-01,400.000,poor,manual",
       "obidos,2026-03-11,400.000,fair,manual",
@@ -250,8 +243,7 @@ test "a feed that has been replaced needs a rebuild" {
 
     Peers.replace_feed("restored")
     for hour in 0..5 { read_by_hand("03-02T0{hour}:00", 5) }
-    run = run_command("update out")
-    expect run.exit_code == 1 and run.stderr.contains("run a rebuild")
+    expect refusal("update", 1).contains("run a rebuild")
     expect run_command("rebuild out").exit_code == 0
     expect run_command("update out").exit_code == 0
     expect lines_of("out/flows.csv") == ["obidos,2026-03-02,500.000,poor,manual"]
@@ -301,8 +293,7 @@ test "changed, removed and late days are listed, and new or unchanged ones aren'
     // These two corrections cancel out.
     read_by_hand("03-01T07:00", 3)
     read_by_hand("03-01T17:00", 7)
-    expect run_command(each("update out", "rebuild out")).stdout
-      == "days: 4, recomputed: 4, revised: 3\n"
+    expect run_command(each("update out", "rebuild out")) == summary(4, 4, 3)
     expect read_file("out/revised.csv") == """
       revision,revised_on,station,date,old_flow_m3s,old_quality,old_source,flow_m3s,quality,source
       1,2027-03-01,obidos,2026-03-05,,,,500.000,fair,manual
@@ -319,7 +310,8 @@ test "the list is kept from run to run, and shows a removed day coming back" {
     expect run_command("update out").exit_code == 0
     read_by_hand("03-21T12:00", none)
     expect run_command("update out").exit_code == 0
-    expect run_command(each("update out", "rebuild out")).stdout.ends_with("revised: 0\n")
+    (command, recomputed) = each(("update out", 0), ("rebuild out", 2))
+    expect run_command(command) == summary(2, recomputed, 0)
 
     wait(24h)
     read_by_hand("03-21T12:00", 12.001)
@@ -352,21 +344,19 @@ test "a reading with a mistyped year doesn't make new days count as revised" {
 fn publish_both_stations() {
   list_both_stations()
   for id in ["manaus", "obidos"] { read_at_noon(id, 1, "5") }
-  expect run_command("update out").stdout == "days: 2, recomputed: 2, revised: 0\n"
+  expect run_command("update out") == summary(2, 2, 0)
 }
 
 test "an empty list stops an update, and leaves no trace once the list is back" {
   with_servers(() => {
     publish_both_stations()
-    saved = saved_files()
     read_at_noon("manaus", 2, "6")
     for id in ["manaus", "obidos"] { Peers.drop_rating(id) }
-    run = run_command("update out")
-    expect run.exit_code == 1 and saved_files() == saved
-    expect ["manaus", "2 stations", "rebuild"].all(words => run.stderr.contains(words))
+    message = refusal("update", 1)
+    expect ["manaus", "2 stations", "rebuild"].all(words => message.contains(words))
 
     list_both_stations()
-    expect run_command("update out").stdout == "days: 3, recomputed: 1, revised: 0\n"
+    expect run_command("update out") == summary(3, 1, 0)
     expect lines_of("out/revised.csv").is_empty()
   })
 }
@@ -375,14 +365,12 @@ test "only a rebuild retires a station" {
   with_servers(() => {
     publish_both_stations()
     Peers.drop_rating("obidos")
-    run = run_command("update out")
-    expect run.exit_code == 1
-      and run.stderr.contains("obidos")
-      and run.stderr.contains("1 station ")
+    message = refusal("update", 1)
+    expect message.contains("obidos") and message.contains("1 station ")
 
-    expect run_command("rebuild out").stdout == "days: 2, recomputed: 2, revised: 1\n"
+    expect run_command("rebuild out") == summary(2, 2, 1)
     expect lines_of("out/flows.csv").last() == "obidos,2026-03-01,,no_zero,automatic"
-    expect run_command("update out").stdout == "days: 2, recomputed: 0, revised: 0\n"
+    expect run_command("update out") == summary(2, 0, 0)
   })
 }
 
@@ -392,7 +380,7 @@ test "a station needn't be listed if it's new, or has no reading left" {
     Peers.send("obidos", at("03-01T12:00"), "automatic", none)
     read_at_noon("tefe", 1, "5")
     Peers.drop_rating("obidos")
-    expect run_command("update out").stdout == "days: 2, recomputed: 1, revised: 1\n"
+    expect run_command("update out") == summary(2, 1, 1)
     expect lines_of("out/flows.csv")
       == ["manaus,2026-03-01,500.000,fair,automatic", "tefe,2026-03-01,,no_zero,automatic"]
   })
@@ -404,7 +392,7 @@ test "a station has to be listed even if its published day is corrected, or give
     Peers.send("obidos", at("03-01T12:00"), "automatic", none)
     read_at_noon("obidos", each(1, 2), "6")
     Peers.drop_rating("obidos")
-    expect run_command("update out").exit_code == 1
+    _ = refusal("update", 1)
   })
 }
 
@@ -413,7 +401,7 @@ test "a listed station that has no zeros is flagged, once a rebuild has accepted
     publish_both_stations()
     Peers.set_rating("obidos", empty_rating_json)
     expect refusal("update", 1).contains(`1 station with published rows, such as "obidos": mend`)
-    expect run_command("rebuild out").stdout == "days: 2, recomputed: 2, revised: 1\n"
+    expect run_command("rebuild out") == summary(2, 2, 1)
     expect lines_of("out/flows.csv").last() == "obidos,2026-03-01,,no_zero,automatic"
   })
 }
@@ -534,15 +522,13 @@ test "the rules for a sensor apply to its rounded numbers" {
     list_sensor(sensor_json.replace(original, within))
     expect run_command("update out").exit_code == 0
     list_sensor(sensor_json.replace(original, beyond))
-    run = run_command("update out")
-    expect run.exit_code == 1 and run.stderr.contains("station obidos")
+    expect refusal("update", 1).contains("station obidos")
   })
 }
 
 test "a sensor that's incomplete, impossible or overlaps another stops an update" {
   with_servers(() => {
     publish_failed_check()
-    saved = saved_files()
 
     (original, replacement, fault) = each(
       ("0.1", "-0.1", "tolerance"),
@@ -554,9 +540,8 @@ test "a sensor that's incomplete, impossible or overlaps another stops an update
       ("}", "}, {sensor_json.replace("2020", "2025")}", "two sensors overlap"),
     )
     list_sensor(sensor_json.replace(original, replacement))
-    run = run_command("update out")
-    expect run.exit_code == 1 and saved_files() == saved
-    expect run.stderr.contains("obidos") and run.stderr.contains(fault)
+    message = refusal("update", 1)
+    expect message.contains("obidos") and message.contains(fault)
     expect listed_faults() == [failed_check]
   })
 }
@@ -620,7 +605,7 @@ test "a station whose only flow is screened has to be listed" {
     read_by_sensor("03-01T13:00", -9999)
     expect run_command("update out").exit_code == 0
     Peers.drop_rating("obidos")
-    expect run_command("update out").exit_code == 1
+    _ = refusal("update", 1)
     expect published_rows() == ["500.000,screened_fair,automatic"]
   })
 }
@@ -898,7 +883,9 @@ test "a station needn't be listed until one of its flows has been published" {
     list_sensor()
     expect run_at("03-04T01:00") == summary(1, 1, days)
     Peers.drop_rating("obidos")
-    expect run_at("03-04T02:00").exit_code == 1 and published_rows() == [sound_day]
+    set_clock(at("03-04T02:00"))
+    _ = refusal("update", 1)
+    expect published_rows() == [sound_day]
   })
 }
 
@@ -907,7 +894,8 @@ test "a station with published flows has to be listed even if its only reading i
     hold_the_third()
     for day in [1, 2] { read_by_sensor("03-0{day}T12:00", none) }
     Peers.drop_rating("obidos")
-    expect run_at("03-03T14:00").exit_code == 1
+    set_clock(at("03-03T14:00"))
+    _ = refusal("update", 1)
   })
 }
 
@@ -1058,8 +1046,7 @@ test "losing the state doesn't erase the list of revised days" {
     send_three_days()
     expect run_command("update out").exit_code == 0
     remove_file("out/state.bin")
-    run = run_command(each("update out", "rebuild out"))
-    expect run.exit_code == 3 and run.stderr.contains("is missing")
+    expect refusal(each("update", "rebuild"), 3).contains("is missing")
   })
 }
 
@@ -1069,15 +1056,11 @@ test "a state from an older backup doesn't erase the revisions since" {
     expect run_command("update out").exit_code == 0
     backup = read_file_bytes("out/state.bin") else panic("it was saved")
     read_by_hand("03-11T12:00", 6)
-    expect run_command("update out").stdout.ends_with("revised: 1\n")
-    (flows, revised) = (read_file("out/flows.csv"), read_file("out/revised.csv"))
+    expect run_command("update out") == summary(3, 1, 1)
 
     write_file("out/state.bin", backup)
     read_by_hand("03-11T12:00", 5)
-    run = run_command(each("update out", "rebuild out"))
-    expect read_file("out/revised.csv") == revised and read_file("out/flows.csv") == flows
-    expect read_file_bytes("out/state.bin") == backup
-    expect run.exit_code == 3 and run.stderr.contains("has lines that state.bin doesn't")
+    expect refusal(each("update", "rebuild"), 3).contains("has lines that state.bin doesn't")
   })
 }
 
@@ -1103,12 +1086,9 @@ test "a damaged state is reported, and isn't overwritten" (position: u16, is_cut
     if is_cut { saved.truncate(index) } else { saved[index] ^= 1 }
     write_file("out/state.bin", saved)
 
-    for command in ["update out", "rebuild out", "faults out"] {
-      run = run_command(command)
-      expect run.exit_code == 3 and run.stderr.contains("is damaged")
+    for command in ["update", "rebuild", "faults"] {
+      expect refusal(command, 3).contains("is damaged")
     }
-
-    expect read_file_bytes("out/state.bin") == saved
   })
 }
 
@@ -1116,19 +1096,16 @@ test "a server that fails changes no file" {
   with_servers(() => {
     send_three_days()
     expect run_command("rebuild out").exit_code == 0
-    saved = saved_files()
 
     read_by_hand("03-01T07:00", 9)
     set_peer(each("levels", "ratings"), each(:status(404), :status(503), :drop))
-    expect run_command(each("update out", "rebuild out")).exit_code == 1
-    expect saved_files() == saved
+    _ = refusal(each("update", "rebuild"), 1)
   })
 }
 
 test "a server that fails after some good answers changes no file" {
   with_servers(() => {
     publish_and_correct()
-    saved = saved_files()
     if each(true, false) {
       read_at_noon("obidos", 2, "null")
     } else {
@@ -1136,8 +1113,7 @@ test "a server that fails after some good answers changes no file" {
       Peers.set_rating("tefe", "<html>")
     }
 
-    expect run_command(each("update out", "rebuild out")).exit_code == 1
-    expect saved_files() == saved
+    _ = refusal(each("update", "rebuild"), 1)
   })
 }
 
@@ -1146,17 +1122,15 @@ test "an unreadable change is reported with its number, its station and the fiel
     list_both_stations()
     serve_page(41, [noon_reading(41, "manaus", 1, "5")])
     expect run_command("update out").exit_code == 0
-    saved = saved_files()
 
     (field, unreadable) = each(
       ("level", noon_reading(58, "obidos", 2, "null")),
       ("time", noon_reading(58, "obidos", 2, "5").replace("-04:00", "")),
     )
     serve_page(58, [noon_reading(57, "manaus", 2, "6"), unreadable])
-    run = run_command("update out")
-    expect run.exit_code == 1 and saved_files() == saved
-    expect ["58", "obidos", field].all(word => run.stderr.contains(word))
-    expect not ["57", "manaus", "changes["].any(word => run.stderr.contains(word))
+    message = refusal("update", 1)
+    expect ["58", "obidos", field].all(word => message.contains(word))
+    expect not ["57", "manaus", "changes["].any(word => message.contains(word))
   })
 }
 
@@ -1164,12 +1138,11 @@ test "a rating that's missing or can't be used is reported with its station" {
   with_servers(() => {
     send_three_days()
     Peers.set_rating("obidos", sample_rating_json.replace(`"height": 23`, `"height": 20`))
-    run = run_command("rebuild out")
-    expect run.exit_code == 1 and run.stderr.contains("station obidos")
-    expect run.stderr.contains("heights must rise")
+    message = refusal("rebuild", 1)
+    expect message.contains("station obidos") and message.contains("heights must rise")
 
     set_peer_behavior("ratings", Behavior { path: "/rating", response: :status(404) })
-    expect run_command("rebuild out").exit_code == 1
+    _ = refusal("rebuild", 1)
     expect read_file("out/flows.csv") is none
   })
 }
@@ -1336,7 +1309,7 @@ test "any other failure still ends a run after four quick tries" {
   with_servers(() => {
     set_peer("levels", each(:status(502), :status(503), :status(504)))
     (began, since) = (Clock.now(), checkpoint())
-    expect run_command("update out").exit_code == 1
+    _ = refusal("update", 1)
     expect since.outgoing_calls("GET /changes").size == 4 and Clock.now() - began < 1s
   })
 }
@@ -1577,7 +1550,8 @@ test "every update matches the model, and the last matches a rebuild" (
     expect run_command("rebuild fresh").exit_code == 0
     expect read_file("fresh/flows.csv") == read_file("out/flows.csv")
     expect listed_faults("fresh") == listed_faults()
-    expect run_command("rebuild out").stdout.ends_with("revised: 0\n")
+    expect run_command("rebuild out")
+      == summary(world.now.published_rows().size, world.now.rows().size, 0)
 
     // Whatever is still held back comes out in full.
     world.set_day(4)
