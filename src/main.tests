@@ -10,7 +10,7 @@ import ./helpers { Noise, at, sample_rating_json }
 import ./model { Lag, Level, Model, Part, Shift, Site, Slot, Survey, Tick, Today }
 import ./rating
 import ./scenes/support/levels {
-  noon_reading, read_at_noon, read_by_hand, read_by_sensor, read_in_2062,
+  noon_reading_json, read_by_hand, read_by_sensor, read_in_2062, send_level_as_written,
 }
 import ./scenes/support/old_folders { folder_before_holding_back, folder_before_sensors, restore }
 import ./scenes/support/ratings {
@@ -91,7 +91,7 @@ test "a broken sensor's level is flagged until it's withdrawn, and holds nothing
     expect lines_of("out/flows.csv")
       == ["obidos,2026-03-01,,below_table,automatic", "obidos,2026-03-02,500.000,fair,manual"]
 
-    Peers.send("obidos", at("03-01T07:00"), "automatic", none)
+    read_by_sensor("03-01T07:00", none)
     expect run_command(each("update out", "rebuild out")).exit_code == 0
     expect lines_of("out/flows.csv") == ["obidos,2026-03-02,500.000,fair,manual"]
   })
@@ -102,11 +102,11 @@ test "a broken sensor's level is flagged until it's withdrawn, and holds nothing
 test "a level with float noise is its rounded value, so correcting it to that changes nothing" {
   with_servers(() => {
     list_both_stations()
-    read_at_noon("obidos", 1, "5.1000000000000005")
+    send_level_as_written(1, "5.1000000000000005")
     expect run_command("update out") == summary(1, 1, 0)
     expect lines_of("out/flows.csv") == ["obidos,2026-03-01,510.000,fair,automatic"]
 
-    read_at_noon("obidos", 1, "5.1")
+    read_by_sensor("03-01T12:00", 5.1)
     expect run_command("update out") == summary(1, 0, 0)
   })
 }
@@ -118,7 +118,7 @@ test "a level is rounded by its digits, with halves away from zero, before it me
       "5.0005", "5.00049999999999999999999", "10.0004", "10.0005", "-0.0004", "-0.0005", "1e-400",
       "-3.4028235e38",
     ]
-    for index, level in levels { read_at_noon("obidos", index + 1, level) }
+    for index, level in levels { send_level_as_written(index + 1, level) }
 
     expect run_command("update out").exit_code == 0
     expect lines_of("out/flows.csv") == [
@@ -137,7 +137,7 @@ test "a level is rounded by its digits, with halves away from zero, before it me
 test "a rating is rounded before it's used, compared or checked" {
   with_servers(() => {
     list_both_stations()
-    read_at_noon("obidos", 1, "10")
+    read_by_sensor("03-01T12:00", 10)
     noisy = straight_rating_json
       .replace(`"elevation": 10`, `"elevation": 10.000000000000002`)
       .replace(`"height": 20, "flow": 1000`, `"height": 19.9996, "flow": 999.9995`)
@@ -159,7 +159,7 @@ test "a rating is rounded before it's used, compared or checked" {
 
 test "a rating's limits apply to its rounded numbers" {
   with_servers(() => {
-    read_at_noon("obidos", 1, "5")
+    read_by_sensor("03-01T12:00", 5)
     (original, within, beyond) = each(
       (`"elevation": 10`, `"elevation": -10000.0004`, `"elevation": -10000.0005`),
       (`"height": 20`, `"height": 10000.0004`, `"height": 3.4e38`),
@@ -176,7 +176,7 @@ test "a rating's limits apply to its rounded numbers" {
 
 test "rounding a rating leaves the rest of it as it was sent" {
   with_servers(() => {
-    read_at_noon("obidos", 1, "5")
+    read_by_sensor("03-01T12:00", 5)
     field = each(`"until": null`, `"until": "9999-12-31T23:59:59-04:00"`, `"to": [1.0001]`)
     Peers.set_rating("obidos", straight_rating_json.replace(`"from"`, "{field}, \"from\""))
     expect run_command("update out").exit_code == 0
@@ -192,7 +192,7 @@ fn outcome_of_numbers(numbers: [Text]) -> (CommandResult, List<List<u8>?>) {
   [level, elevation, height, flow] = numbers else panic("there are four")
   for name in ["state.bin", "revised.csv", "flows.csv"] { remove_file("out/{name}") }
   Peers.replace_feed("main")
-  read_at_noon("obidos", 1, level)
+  send_level_as_written(1, level)
   Peers.set_rating(
     "obidos",
     straight_rating_json
@@ -343,14 +343,14 @@ test "a reading with a mistyped year doesn't make new days count as revised" {
 
 fn publish_both_stations() {
   list_both_stations()
-  for id in ["manaus", "obidos"] { read_at_noon(id, 1, "5") }
+  for id in ["manaus", "obidos"] { read_by_sensor("03-01T12:00", 5, id) }
   expect run_command("update out") == summary(2, 2, 0)
 }
 
 test "an empty list stops an update, and leaves no trace once the list is back" {
   with_servers(() => {
     publish_both_stations()
-    read_at_noon("manaus", 2, "6")
+    read_by_sensor("03-02T12:00", 6, id: "manaus")
     for id in ["manaus", "obidos"] { Peers.drop_rating(id) }
     message = refusal("update", 1)
     expect ["manaus", "2 stations", "rebuild"].all(words => message.contains(words))
@@ -377,8 +377,8 @@ test "only a rebuild retires a station" {
 test "a station needn't be listed if it's new, or has no reading left" {
   with_servers(() => {
     publish_both_stations()
-    Peers.send("obidos", at("03-01T12:00"), "automatic", none)
-    read_at_noon("tefe", 1, "5")
+    read_by_sensor("03-01T12:00", none)
+    read_by_sensor("03-01T12:00", 5, id: "tefe")
     Peers.drop_rating("obidos")
     expect run_command("update out") == summary(2, 1, 1)
     expect lines_of("out/flows.csv")
@@ -389,8 +389,8 @@ test "a station needn't be listed if it's new, or has no reading left" {
 test "a station has to be listed even if its published day is corrected, or gives way to another" {
   with_servers(() => {
     publish_both_stations()
-    Peers.send("obidos", at("03-01T12:00"), "automatic", none)
-    read_at_noon("obidos", each(1, 2), "6")
+    read_by_sensor("03-01T12:00", none)
+    read_by_sensor(each("03-01T12:00", "03-02T12:00"), 6)
     Peers.drop_rating("obidos")
     _ = refusal("update", 1)
   })
@@ -502,7 +502,7 @@ test "a station that has only flags has to be listed too" {
 
 test "a rating's sensors may be empty or null" {
   with_servers(() => {
-    read_at_noon("obidos", 1, "5")
+    read_by_sensor("03-01T12:00", 5)
     Peers.set_rating("obidos", with_sensors(each("[]", "null")))
     expect run_command("update out").exit_code == 0
     expect lines_of("out/flows.csv") == ["obidos,2026-03-01,500.000,fair,automatic"]
@@ -511,7 +511,7 @@ test "a rating's sensors may be empty or null" {
 
 test "the rules for a sensor apply to its rounded numbers" {
   with_servers(() => {
-    read_at_noon("obidos", 1, "5")
+    read_by_sensor("03-01T12:00", 5)
     (original, within, beyond) = each(
       (`"lowest": -1`, `"lowest": -10000.0004`, `"lowest": -10000.0005`),
       (`"lowest": -1`, `"lowest": 15.0004`, `"lowest": 15.0005`),
@@ -836,8 +836,8 @@ test "a day in the future is held back too, and withdrawing it isn't a revision"
 test "a day with no flow is held back like any other" {
   with_servers(() => {
     list_sensor()
-    (level, row) = each((12, ",above_table,automatic"), (16, ",sensor_fault,automatic"))
-    read_at_noon("obidos", 3, "{level}")
+    (level, row): (rating.Meters, Text) = each((12, ",above_table,automatic"), (16, faulty_day))
+    read_by_sensor("03-03T12:00", level)
     expect run_at("03-03T13:00") == summary(0, 1, 0) and published_rows().is_empty()
     expect run_at("03-04T13:00") == summary(1, 0, 0) and published_rows() == [row]
   })
@@ -1107,9 +1107,9 @@ test "a server that fails after some good answers changes no file" {
   with_servers(() => {
     publish_and_correct()
     if each(true, false) {
-      read_at_noon("obidos", 2, "null")
+      send_level_as_written(2, "null")
     } else {
-      read_at_noon("tefe", 2, "5")
+      read_by_sensor("03-02T12:00", 5, id: "tefe")
       Peers.set_rating("tefe", "<html>")
     }
 
@@ -1120,14 +1120,14 @@ test "a server that fails after some good answers changes no file" {
 test "an unreadable change is reported with its number, its station and the field at fault" {
   with_servers(() => {
     list_both_stations()
-    serve_page(41, [noon_reading(41, "manaus", 1, "5")])
+    serve_page(41, [noon_reading_json(41, "manaus", 1, "5")])
     expect run_command("update out").exit_code == 0
 
     (field, unreadable) = each(
-      ("level", noon_reading(58, "obidos", 2, "null")),
-      ("time", noon_reading(58, "obidos", 2, "5").replace("-04:00", "")),
+      ("level", noon_reading_json(58, "obidos", 2, "null")),
+      ("time", noon_reading_json(58, "obidos", 2, "5").replace("-04:00", "")),
     )
-    serve_page(58, [noon_reading(57, "manaus", 2, "6"), unreadable])
+    serve_page(58, [noon_reading_json(57, "manaus", 2, "6"), unreadable])
     message = refusal("update", 1)
     expect ["58", "obidos", field].all(word => message.contains(word))
     expect not ["57", "manaus", "changes["].any(word => message.contains(word))

@@ -20,13 +20,13 @@ pub fn read_in_2062(level: rating.Meters?) {
   Peers.send("obidos", mistyped, "automatic", level)
 }
 
-// Sends an automatic reading on this day of March, with its level just as it's written here.
-pub fn read_at_noon(id: Str, day: Int, level: Str) {
-  Peers.send_json(noon_reading(Peers.changes.size + 1, id, day, level))
+// Only for testing how a level is written. It's the sensor's at Obidos, at noon on a day of March.
+pub fn send_level_as_written(day: Int, level_json: Str) {
+  Peers.send_json(noon_reading_json(Peers.changes.size + 1, "obidos", day, level_json))
 }
 
-pub fn noon_reading(sequence: Int, id: Str, day: Int, level: Str) -> Text {
+pub fn noon_reading_json(sequence: Int, id: Str, day: Int, level_json: Str) -> Text {
   "\{\"sequence\": {sequence}, \"type\": \"reading\", \"station\": \"{id}\", "
     + "\"time\": \"2026-03-{day.zero_pad(2)}T12:00:00-04:00\", \"source\": \"automatic\", "
-    + "\"level\": {level}}"
+    + "\"level\": {level_json}}"
 }
