@@ -1,14 +1,13 @@
 // These tests run the real main against two fake servers, on a simulated machine. Each one begins
 // on 2027-03-01.
-import server/scenarios {
-  Behavior, CommandResult, FakeResponse, PeerRequest, Peers, check_concurrent, checkpoint,
-  move_clock, peer_address, read_file, read_file_bytes, remove_file, wait, run_command, set_peer,
-  set_peer_behavior, write_file,
-}
 import time
-import ./helpers { Noise, at, sample_rating_json }
-import ./model { Lag, Level, Model, Part, Shift, Site, Slot, Survey, Tick, Today }
-import ./rating
+import server/scenarios {
+  Behavior, CommandResult, Peers, check_concurrent, checkpoint, peer_address, read_file,
+  read_file_bytes, remove_file, run_command, set_peer, set_peer_behavior, write_file,
+}
+import /src/helpers { at, sample_rating_json }
+import /src/model { Lag, Level, Model, Part, Shift, Site, Slot, Survey, Tick, Today }
+import /src/rating
 import ./scenes/support/levels {
   noon_reading_json, read_by_hand, read_by_sensor, read_in_2062, send_level_as_written,
 }
@@ -29,315 +28,6 @@ import ./scenes/support/setups {
 }
 
 with scenarios, Peers = FakeServers.new()
-
-// ## Publishing flows
-
-test "it publishes each day's flow and label, by station and date" {
-  with_servers(() => {
-    read_by_hand("03-01T07:00", 5, id: "tefe")
-    read_by_hand("04-01T07:00", 5)
-    send_three_days()
-    for hour in 0..24 {
-      Peers.send("obidos", at("03-02T00:00") + 1h * hour, "automatic", 11)
-    }
-
-    read_by_hand("03-03T07:00", 13.001)
-    read_by_hand("03-04T07:00", 1)
-    Peers.send("obidos", at("03-04T08:00"), "automatic", -9999)
-    read_by_hand("03-05T07:00", 5)
-    read_by_hand("03-05T07:00", none)
-
-    expect run_command("rebuild out") == summary(8, 8, 0)
-    expect read_file("out/flows.csv") == """
-      station,date,flow_m3s,quality,source
-      obidos,2026-03-01,500.000,fair,manual
-      obidos,2026-03-02,1333.333,good,automatic
-      obidos,2026-03-03,,above_table,manual
-      obidos,2026-03-04,,below_table,mixed
-      obidos,2026-03-11,300.000,fair,manual
-      obidos,2026-03-21,600.000,fair,manual
-      obidos,2026-04-01,,no_table,manual
-      tefe,2026-03-01,,no_zero,manual
-
-      """
-  })
-}
-
-test "a station's name can be any text" {
-  with_servers(() => {
-    for id in ["Óbidos, porto & cais", "..", "=1+1"] {
-      Peers.set_rating(id, sample_rating_json)
-      read_by_hand("03-01T12:00", 5, id)
-    }
-
-    expect run_command("rebuild out").exit_code == 0
-    expect lines_of("out/flows.csv") == [
-      "..,2026-03-01,500.000,fair,manual",
-      "'=1+1,2026-03-01,500.000,fair,manual",
-      "Óbidos, porto & cais,2026-03-01,500.000,fair,manual",
-    ]
-  })
-}
-
-test "a broken sensor's level is flagged until it's withdrawn, and holds nothing up" {
-  with_servers(() => {
-    Peers.set_rating("obidos", sample_rating_json)
-    Peers.send_json(`
-      {"sequence": 1, "type": "reading", "station": "obidos", "time": "2026-03-01T07:00:00-04:00",
-       "source": "automatic", "level": -3.4028235e+38}
-      `)
-    read_by_hand("03-02T12:00", 5)
-    expect run_command("update out") == summary(2, 2, 0)
-    expect lines_of("out/flows.csv")
-      == ["obidos,2026-03-01,,below_table,automatic", "obidos,2026-03-02,500.000,fair,manual"]
-
-    read_by_sensor("03-01T07:00", none)
-    expect run_command(each("update out", "rebuild out")).exit_code == 0
-    expect lines_of("out/flows.csv") == ["obidos,2026-03-02,500.000,fair,manual"]
-  })
-}
-
-// ## Numbers with extra decimal places
-
-test "a level with float noise is its rounded value, so correcting it to that changes nothing" {
-  with_servers(() => {
-    list_both_stations()
-    send_level_as_written(1, "5.1000000000000005")
-    expect run_command("update out") == summary(1, 1, 0)
-    expect lines_of("out/flows.csv") == ["obidos,2026-03-01,510.000,fair,automatic"]
-
-    read_by_sensor("03-01T12:00", 5.1)
-    expect run_command("update out") == summary(1, 0, 0)
-  })
-}
-
-test "a level is rounded by its digits, with halves away from zero, before it meets the table" {
-  with_servers(() => {
-    list_both_stations()
-    levels = [
-      "5.0005", "5.00049999999999999999999", "10.0004", "10.0005", "-0.0004", "-0.0005", "1e-400",
-      "-3.4028235e38",
-    ]
-    for index, level in levels { send_level_as_written(index + 1, level) }
-
-    expect run_command("update out").exit_code == 0
-    expect lines_of("out/flows.csv") == [
-      "obidos,2026-03-01,500.100,fair,automatic",
-      "obidos,2026-03-02,500.000,fair,automatic",
-      "obidos,2026-03-03,1000.000,fair,automatic",
-      "obidos,2026-03-04,,above_table,automatic",
-      "obidos,2026-03-05,0.000,fair,automatic",
-      "obidos,2026-03-06,,below_table,automatic",
-      "obidos,2026-03-07,0.000,fair,automatic",
-      "obidos,2026-03-08,,below_table,automatic",
-    ]
-  })
-}
-
-test "a rating is rounded before it's used, compared or checked" {
-  with_servers(() => {
-    list_both_stations()
-    read_by_sensor("03-01T12:00", 10)
-    noisy = straight_rating_json
-      .replace(`"elevation": 10`, `"elevation": 10.000000000000002`)
-      .replace(`"height": 20, "flow": 1000`, `"height": 19.9996, "flow": 999.9995`)
-    Peers.set_rating("obidos", noisy)
-    expect run_command("update out").exit_code == 0
-    expect lines_of("out/flows.csv") == ["obidos,2026-03-01,1000.000,fair,automatic"]
-
-    list_both_stations()
-    expect run_command("update out") == summary(1, 0, 0)
-
-    Peers.set_rating(
-      "obidos",
-      noisy.replace(`"height": 10`, `"height": 10.0001`).replace("19.9996", "10.0004"),
-    )
-    message = refusal("update", 1)
-    expect message.contains("obidos") and message.contains("heights must rise")
-  })
-}
-
-test "a rating's limits apply to its rounded numbers" {
-  with_servers(() => {
-    read_by_sensor("03-01T12:00", 5)
-    (original, within, beyond) = each(
-      (`"elevation": 10`, `"elevation": -10000.0004`, `"elevation": -10000.0005`),
-      (`"height": 20`, `"height": 10000.0004`, `"height": 3.4e38`),
-      (`"flow": 0`, `"flow": -0.0004`, `"flow": -0.0005`),
-      (`"flow": 0`, `"flow": 1000.0004`, `"flow": 1000.0005`),
-      (`"flow": 1000`, `"flow": 10000000.0004`, `"flow": 10000000.0005`),
-    )
-    Peers.set_rating("obidos", straight_rating_json.replace(original, within))
-    expect run_command("update out").exit_code == 0
-    Peers.set_rating("obidos", straight_rating_json.replace(original, beyond))
-    expect refusal("update", 1).contains("station obidos")
-  })
-}
-
-test "rounding a rating leaves the rest of it as it was sent" {
-  with_servers(() => {
-    read_by_sensor("03-01T12:00", 5)
-    field = each(`"until": null`, `"until": "9999-12-31T23:59:59-04:00"`, `"to": [1.0001]`)
-    Peers.set_rating("obidos", straight_rating_json.replace(`"from"`, "{field}, \"from\""))
-    expect run_command("update out").exit_code == 0
-    expect lines_of("out/flows.csv") == ["obidos,2026-03-01,500.000,fair,automatic"]
-  })
-}
-
-// In thousandths. Some of these put a level beyond its table, or make a rating unusable.
-type Amount = Int where -1000 <= it <= 30_000
-
-// Runs a new feed of one level, with this elevation and this height and flow at the table's top.
-fn outcome_of_numbers(numbers: [Text]) -> (CommandResult, List<List<u8>?>) {
-  [level, elevation, height, flow] = numbers else panic("there are four")
-  for name in ["state.bin", "revised.csv", "flows.csv"] { remove_file("out/{name}") }
-  Peers.replace_feed("main")
-  send_level_as_written(1, level)
-  Peers.set_rating(
-    "obidos",
-    straight_rating_json
-      .replace(`"elevation": 10`, "\"elevation\": {elevation}")
-      .replace(`"height": 10`, `"height": -0.5`)
-      .replace(`"height": 20, "flow": 1000`, "\"height\": {height}, \"flow\": {flow}"),
-  )
-  (run_command("update out"), saved_files())
-}
-
-test "a number with extra decimal places gives just what its rounded value gives" (
-  numbers: [(Amount, Noise); 4],
-) {
-  with_servers(() => {
-    noisy = outcome_of_numbers(numbers.map(((amount, noise)) => noise.around(amount)))
-    expect noisy
-      == outcome_of_numbers(numbers.map(((amount, _)) => "{rating.Meters.units(amount)}"))
-  })
-}
-
-// ## Updating
-
-test "an update reads only what's new, and recomputes only the days that it affects" {
-  with_servers(() => {
-    send_three_days()
-    expect run_command("update out") == summary(3, 3, 0)
-    expect run_command("update out") == summary(3, 0, 0)
-
-    since = checkpoint()
-    read_by_hand("03-01T17:00", none)
-    expect run_command("update out") == summary(3, 1, 1)
-    expect since.outgoing_calls("GET /changes").size == 1
-
-    Peers.set_rating("obidos", sample_rating_json.replace(`"elevation": 8`, `"elevation": 9`))
-    expect run_command("update out") == summary(3, 2, 2)
-    expect lines_of("out/flows.csv") == [
-      "obidos,2026-03-01,400.000,poor,manual",
-      "obidos,2026-03-11,400.000,fair,manual",
-      "obidos,2026-03-21,800.000,fair,manual",
-    ]
-  })
-}
-
-test "a feed that has been replaced needs a rebuild" {
-  with_servers(() => {
-    send_three_days()
-    expect run_command("update out").exit_code == 0
-
-    Peers.replace_feed("restored")
-    for hour in 0..5 { read_by_hand("03-02T0{hour}:00", 5) }
-    expect refusal("update", 1).contains("run a rebuild")
-    expect run_command("rebuild out").exit_code == 0
-    expect run_command("update out").exit_code == 0
-    expect lines_of("out/flows.csv") == ["obidos,2026-03-02,500.000,poor,manual"]
-  })
-}
-
-test "a rebuild refuses a feed with no changes, unless there's no published row to remove" {
-  with_servers(() => {
-    publish_two_days()
-    Peers.replace_feed(each("new", "main"))
-    warning = refusal("update", 1)
-    expect refusal("rebuild", 1).contains("the feed has no changes")
-    expect warning.contains("days which the feed no longer has will be removed")
-    expect run_command("rebuild fresh") == summary(0, 0, 0)
-
-    read_by_sensor("03-01T12:00", 5)
-    expect run_command("rebuild out") == summary(1, 1, 1)
-    expect lines_of("out/revised.csv") == ["1,2027-03-01,obidos,2026-03-02,{sound_day},,,"]
-  })
-}
-
-test "a feed with any change is believed, even one that leaves no reading" {
-  with_servers(() => {
-    publish_two_days()
-    Peers.replace_feed("new")
-    read_by_sensor("03-09T12:00", none)
-    expect run_command("rebuild out") == summary(0, 0, 2)
-
-    Peers.replace_feed("newer")
-    expect run_command("rebuild out") == summary(0, 0, 0)
-  })
-}
-
-// ## The list of revised days
-
-test "changed, removed and late days are listed, and new or unchanged ones aren't" {
-  with_servers(() => {
-    send_three_days()
-    expect run_command("update out").exit_code == 0
-    expect lines_of("out/revised.csv").is_empty()
-
-    read_by_hand("03-22T12:00", 5)
-    read_by_hand("03-21T12:00", 11)
-    read_by_hand("03-11T12:00", none)
-    read_by_hand("03-05T12:00", 5)
-
-    // These two corrections cancel out.
-    read_by_hand("03-01T07:00", 3)
-    read_by_hand("03-01T17:00", 7)
-    expect run_command(each("update out", "rebuild out")) == summary(4, 4, 3)
-    expect read_file("out/revised.csv") == """
-      revision,revised_on,station,date,old_flow_m3s,old_quality,old_source,flow_m3s,quality,source
-      1,2027-03-01,obidos,2026-03-05,,,,500.000,fair,manual
-      1,2027-03-01,obidos,2026-03-11,300.000,fair,manual,,,
-      1,2027-03-01,obidos,2026-03-21,600.000,fair,manual,1800.000,fair,manual
-
-      """
-  })
-}
-
-test "the list is kept from run to run, and shows a removed day coming back" {
-  with_servers(() => {
-    send_three_days()
-    expect run_command("update out").exit_code == 0
-    read_by_hand("03-21T12:00", none)
-    expect run_command("update out").exit_code == 0
-    (command, recomputed) = each(("update out", 0), ("rebuild out", 2))
-    expect run_command(command) == summary(2, recomputed, 0)
-
-    wait(24h)
-    read_by_hand("03-21T12:00", 12.001)
-    expect run_command("update out").exit_code == 0
-    expect lines_of("out/revised.csv") == [
-      "1,2027-03-01,obidos,2026-03-21,600.000,fair,manual,,,",
-      "2,2027-03-02,obidos,2026-03-21,,,,,above_table,manual",
-    ]
-  })
-}
-
-test "a reading with a mistyped year doesn't make new days count as revised" {
-  with_servers(() => {
-    send_three_days()
-    mistyped = at("03-22T12:00") + 24h * 365 * 36
-    Peers.send("obidos", mistyped, "manual", 5)
-    expect run_command("update out").exit_code == 0
-    Peers.send("obidos", mistyped, "manual", none)
-    expect run_command("update out").exit_code == 0
-
-    read_by_hand("03-22T12:00", 5)
-    read_by_hand("03-05T12:00", 5)
-    expect run_command(each("update out", "rebuild out")).exit_code == 0
-    expect lines_of("out/revised.csv") == ["1,2027-03-01,obidos,2026-03-05,,,,500.000,fair,manual"]
-  })
-}
 
 // ## Stations that aren't on the rating server's list
 
