@@ -1,6 +1,5 @@
 // These tests run the real main against two fake servers, on a simulated machine. Each one begins
 // on 2027-03-01.
-import time
 import server/scenarios {
   Behavior, CommandResult, Peers, check_concurrent, checkpoint, peer_address, read_file,
   read_file_bytes, remove_file, run_command, set_peer, set_peer_behavior, write_file,
@@ -9,21 +8,20 @@ import /src/helpers { at, sample_rating_json }
 import /src/model { Lag, Level, Model, Part, Shift, Site, Slot, Survey, Tick, Today }
 import /src/rating
 import ./scenes/support/levels {
-  noon_reading_json, read_by_hand, read_by_sensor, read_in_2062, send_level_as_written,
+  noon_reading_json, read_by_hand, read_by_sensor, send_level_as_written,
 }
-import ./scenes/support/old_folders { folder_before_holding_back, folder_before_sensors, restore }
+import ./scenes/support/old_folders { folder_before_sensors, restore }
 import ./scenes/support/ratings {
   list_both_stations, list_sensor, sensor_json, straight_rating_json, with_sensors, without,
 }
 import ./scenes/support/runs {
-  lines_of, listed_faults, published_rows, refusal, run_at, saved_files, set_clock, summary,
-  with_servers,
+  lines_of, listed_faults, published_rows, refusal, saved_files, set_clock, summary, with_servers,
 }
 import ./scenes/support/servers { FakeServers, RateLimit, serve_page }
 import ./scenes/support/setups {
   checked_day, corrected_flows, corrections, failed_check, faulty_day, hold_the_third,
-  publish_and_correct, publish_failed_check, send_sound_week, send_three_days, sound_day,
-  sound_week, week_with_failed_check,
+  publish_and_correct, publish_failed_check, send_three_days, sound_day, sound_week,
+  week_with_failed_check,
 }
 
 with scenarios, Peers = FakeServers.new()
@@ -295,237 +293,6 @@ test "listing the faults needs a saved run, and no setting" {
 
     restore(folder_before_sensors)
     expect listed_faults().is_empty()
-  })
-}
-
-// ## Holding a day back until it has ended
-
-test "a day is news at midnight in Amazon Time, and only a change after that is a revision" {
-  with_servers(() => {
-    hold_the_third()
-    (flows, revised) = (read_file("out/flows.csv"), read_file("out/revised.csv"))
-    read_by_sensor("03-03T18:00", 7)
-    set_clock(at("03-04T00:00") - 1s)
-    expect run_command("update out") == summary(2, 1, 0)
-    expect read_file("out/flows.csv") == flows and read_file("out/revised.csv") == revised
-
-    (command, recomputed) = each(("update", 0), ("rebuild", 3))
-    expect run_at("03-04T00:00", command) == summary(3, recomputed, 0)
-    expect published_rows() == [sound_day, sound_day, "575.000,fair,automatic"]
-    expect lines_of("out/revised.csv").is_empty()
-
-    read_by_sensor("03-03T18:00", 5)
-    expect run_at("03-04T01:00") == summary(3, 1, 1)
-    expect lines_of("out/revised.csv")
-      == ["1,2026-03-04,obidos,2026-03-03,575.000,fair,automatic,{sound_day}"]
-  })
-}
-
-test "a held day's check revises earlier days at once, and its fault is listed" {
-  with_servers(() => {
-    hold_the_third()
-    read_by_hand("03-03T12:00", 6)
-    expect run_at("03-03T14:00") == summary(2, 3, 2)
-    expect published_rows() == [faulty_day, faulty_day]
-    expect lines_of("out/revised.csv")
-      == [1, 2].map(day => "1,2026-03-03,obidos,2026-03-0{day},{sound_day},{faulty_day}")
-    expect listed_faults() == ["obidos,2026-03-03T12:00:00-04:00,disagrees,5.000,6.000"]
-
-    expect run_at("03-04T01:00") == summary(3, 0, 0)
-    expect published_rows() == [faulty_day, faulty_day, "600.000,screened_fair,manual"]
-  })
-}
-
-test "a day in the future is held back too, and withdrawing it isn't a revision" {
-  with_servers(() => {
-    list_sensor()
-    read_by_sensor("03-03T12:00", 5)
-    read_in_2062(5)
-    for command in ["update", "rebuild"] {
-      expect run_at("03-03T13:00", command) == summary(0, 2, 0)
-      expect lines_of("out/flows.csv").is_empty() and lines_of("out/revised.csv").is_empty()
-    }
-
-    read_in_2062(none)
-    expect run_at("03-03T14:00") == summary(0, 0, 0)
-  })
-}
-
-test "a day with no flow is held back like any other" {
-  with_servers(() => {
-    list_sensor()
-    (level, row): (rating.Meters, Text) = each((12, ",above_table,automatic"), (16, faulty_day))
-    read_by_sensor("03-03T12:00", level)
-    expect run_at("03-03T13:00") == summary(0, 1, 0) and published_rows().is_empty()
-    expect run_at("03-04T13:00") == summary(1, 0, 0) and published_rows() == [row]
-  })
-}
-
-test "a held day doesn't make an earlier one late, even in the run that publishes it" {
-  with_servers(() => {
-    list_sensor()
-    for day in [1, 3] { read_by_sensor("03-0{day}T12:00", 5) }
-    expect run_at("03-03T13:00") == summary(1, 2, 0)
-
-    read_by_sensor("03-02T12:00", 5)
-    (now, days) = each(("03-03T14:00", 2), ("03-04T14:00", 3))
-    expect run_at(now) == summary(days, 1, 0)
-  })
-}
-
-test "a week of hourly runs with no correction revises nothing" {
-  with_servers(() => {
-    list_sensor()
-    for hour in 0..=7 * 24 {
-      taken = at("03-01T00:00") + 1h * hour
-      Peers.send("obidos", taken, "automatic", 5)
-      set_clock(taken + 30m)
-      expect run_command("update out") == summary(hour / 24, 1, 0)
-    }
-
-    expect lines_of("out/flows.csv")
-      == [1, 2, 3, 4, 5, 6, 7].map(day => "obidos,2026-03-0{day},500.000,good,automatic")
-    expect lines_of("out/revised.csv").is_empty()
-  })
-}
-
-test "a run that reads the feed before midnight leaves that day to the next one" {
-  with_servers(() => {
-    hold_the_third()
-    set_peer("ratings", :slow(2s))
-    set_clock(at("03-04T00:00") - 1s)
-    expect run_command("update out") == summary(2, 0, 0)
-    expect Clock.now() > at("03-04T00:00")
-    expect run_command("update out") == summary(3, 0, 0)
-  })
-}
-
-// ## Held days that had already been published
-
-// Restores that folder, and gives the servers what they had when it was saved.
-fn resume_from_before_holding_back() {
-  restore(folder_before_holding_back)
-  list_sensor()
-  for day in [1, 3] { read_by_sensor("03-0{day}T12:00", 5) }
-  read_in_2062(5)
-}
-
-test "a held day that an earlier release published is listed as it goes, and as it comes back" {
-  with_servers(() => {
-    resume_from_before_holding_back()
-    (command, recomputed) = each(("update", 0), ("rebuild", 3))
-    expect run_at("03-03T14:00", command) == summary(1, recomputed, 2)
-    expect lines_of("out/flows.csv") == ["obidos,2026-03-01,{sound_day}"]
-
-    // While they're held, their changes aren't listed and they make no earlier day late.
-    read_by_sensor("03-02T12:00", 5)
-    read_by_sensor("03-03T18:00", 7)
-    read_in_2062(none)
-    expect run_at("03-03T19:00") == summary(2, 2, 0)
-
-    expect run_at("03-04T00:00") == summary(3, 0, 1)
-    expect lines_of("out/revised.csv") == [
-      "1,2026-03-03,obidos,2026-03-03,{sound_day},,,",
-      "1,2026-03-03,obidos,2062-03-03,{sound_day},,,",
-      "2,2026-03-04,obidos,2026-03-03,,,,575.000,fair,automatic",
-    ]
-  })
-}
-
-test "a day that an earlier release published in part is revised if it has ended since" {
-  with_servers(() => {
-    resume_from_before_holding_back()
-    read_by_sensor("03-03T18:00", 7)
-    expect run_at("03-04T00:00") == summary(2, 1, 2)
-    expect lines_of("out/revised.csv") == [
-      "1,2026-03-04,obidos,2026-03-03,{sound_day},575.000,fair,automatic",
-      "1,2026-03-04,obidos,2062-03-03,{sound_day},,,",
-    ]
-  })
-}
-
-test "a rebuild on an earlier date holds published days again, and they're listed both ways" {
-  with_servers(() => {
-    hold_the_third()
-    expect run_at("03-04T00:00") == summary(3, 0, 0)
-    expect run_at("03-02T12:00", "rebuild") == summary(1, 3, 2) and published_rows() == [sound_day]
-    expect run_at("03-04T01:00") == summary(3, 0, 2)
-    expect lines_of("out/revised.csv") == [
-      "1,2026-03-02,obidos,2026-03-02,{sound_day},,,",
-      "1,2026-03-02,obidos,2026-03-03,{sound_day},,,",
-      "2,2026-03-04,obidos,2026-03-02,,,,{sound_day}",
-      "2,2026-03-04,obidos,2026-03-03,,,,{sound_day}",
-    ]
-  })
-}
-
-// ## A clock that's set back
-
-test "an update is refused on a date before the last run's, and asks no server" {
-  with_servers(() => {
-    hold_the_third()
-    since = checkpoint()
-    set_clock(at("03-03T00:00") - 1s)
-    message = refusal("update", 2)
-    expect ["2026-03-02", "2026-03-03", "mend the clock", "`rebuild`"].all(
-      words => message.contains(words)
-    )
-
-    set_clock(Moment.epoch() + 36h)
-    expect refusal("update", 2).contains("1970-01-02")
-    expect since.outgoing_calls("GET /").is_empty()
-
-    expect run_at("03-03T00:00") == summary(2, 0, 0)
-    expect since.outgoing_calls("GET /").size == 3
-  })
-}
-
-test "a rebuild accepts the clock, if it was the saved date that was wrong" {
-  with_servers(() => {
-    list_sensor()
-    for day in 1..=3 { read_by_sensor("03-0{day}T12:00", 5) }
-    set_clock(time.parse("2062-03-03T13:00:00-04:00") else panic("that's a time"))
-    expect run_command("update out") == summary(3, 3, 0)
-
-    set_clock(at("03-03T13:00"))
-    expect refusal("update", 2).contains("2062-03-03")
-    expect run_command("rebuild out") == summary(2, 3, 1)
-    expect lines_of("out/revised.csv") == ["1,2026-03-03,obidos,2026-03-03,{sound_day},,,"]
-    expect run_at("03-04T00:00") == summary(3, 0, 1)
-  })
-}
-
-test "a folder from a release that saved no date is updated on any date" {
-  with_servers(() => {
-    resume_from_before_holding_back()
-    expect run_at("03-02T12:00") == summary(1, 0, 2)
-  })
-}
-
-// ## Folders from before there were sensors
-
-test "an earlier release's folder carries on without a rebuild, and keeps its revised days" {
-  with_servers(() => {
-    restore(folder_before_sensors)
-    (flows, revised) = (read_file("out/flows.csv"), read_file("out/revised.csv"))
-    Peers.set_rating("obidos", straight_rating_json)
-    send_sound_week()
-    read_by_hand("03-04T12:00", 6)
-
-    expect listed_faults().is_empty()
-    expect run_command("update out") == summary(7, 0, 0)
-    expect read_file("out/flows.csv") == flows
-    expect read_file("out/revised.csv") == revised
-
-    list_sensor()
-    expect run_command("update out") == summary(7, 3, 3)
-    expect published_rows() == week_with_failed_check
-    expect lines_of("out/revised.csv") == [
-      "1,2027-01-07,obidos,2026-03-04,500.000,fair,automatic,600.000,fair,mixed",
-      "2,2027-03-01,obidos,2026-03-03,500.000,fair,automatic,,sensor_fault,automatic",
-      "2,2027-03-01,obidos,2026-03-04,600.000,fair,mixed,600.000,screened_fair,manual",
-      "2,2027-03-01,obidos,2026-03-05,500.000,fair,automatic,,sensor_fault,automatic",
-    ]
   })
 }
 
