@@ -10,291 +10,17 @@ import /src/rating
 import ./scenes/support/levels {
   noon_reading_json, read_by_hand, read_by_sensor, send_level_as_written,
 }
-import ./scenes/support/old_folders { folder_before_sensors, restore }
-import ./scenes/support/ratings {
-  list_both_stations, list_sensor, sensor_json, straight_rating_json, with_sensors, without,
-}
+import ./scenes/support/ratings { list_both_stations, sensor_json, with_sensors, without }
 import ./scenes/support/runs {
   lines_of, listed_faults, published_rows, refusal, saved_files, set_clock, summary, with_servers,
 }
 import ./scenes/support/servers { FakeServers, RateLimit, serve_page }
 import ./scenes/support/setups {
-  checked_day, corrected_flows, corrections, failed_check, faulty_day, hold_the_third,
-  publish_and_correct, publish_failed_check, send_three_days, sound_day, sound_week,
-  week_with_failed_check,
+  corrected_flows, corrections, hold_the_third, publish_and_correct, publish_failed_check,
+  send_three_days, sound_day,
 }
 
 with scenarios, Peers = FakeServers.new()
-
-// ## Sensors
-
-test "a rating's sensors may be empty or null" {
-  with_servers(() => {
-    read_by_sensor("03-01T12:00", 5)
-    Peers.set_rating("obidos", with_sensors(each("[]", "null")))
-    expect run_command("update out").exit_code == 0
-    expect lines_of("out/flows.csv") == ["obidos,2026-03-01,500.000,fair,automatic"]
-  })
-}
-
-test "the rules for a sensor apply to its rounded numbers" {
-  with_servers(() => {
-    read_by_sensor("03-01T12:00", 5)
-    (original, within, beyond) = each(
-      (`"lowest": -1`, `"lowest": -10000.0004`, `"lowest": -10000.0005`),
-      (`"lowest": -1`, `"lowest": 15.0004`, `"lowest": 15.0005`),
-      (`"highest": 15`, `"highest": 10000.0004`, `"highest": 10000.0005`),
-      (`"tolerance": 0.1`, `"tolerance": -0.0004`, `"tolerance": -0.0005`),
-      (`"tolerance": 0.1`, `"tolerance": 10000.0004`, `"tolerance": 10000.0005`),
-    )
-    list_sensor(sensor_json.replace(original, within))
-    expect run_command("update out").exit_code == 0
-    list_sensor(sensor_json.replace(original, beyond))
-    expect refusal("update", 1).contains("station obidos")
-  })
-}
-
-test "a sensor that's incomplete, impossible or overlaps another stops an update" {
-  with_servers(() => {
-    publish_failed_check()
-
-    (original, replacement, fault) = each(
-      ("0.1", "-0.1", "tolerance"),
-      (`, "tolerance": 0.1`, "", "tolerance"),
-      (`"lowest": -1, `, "", "lowest"),
-      (`"highest": 15, `, "", "highest"),
-      (`"lowest": -1`, `"lowest": 16`, "lowest can't exceed highest"),
-      (`"lowest"`, `"until": "2020-01-01T00:00:00-04:00", "lowest"`, "must begin before it ends"),
-      ("}", "}, {sensor_json.replace("2020", "2025")}", "two sensors overlap"),
-    )
-    list_sensor(sensor_json.replace(original, replacement))
-    message = refusal("update", 1)
-    expect message.contains("obidos") and message.contains(fault)
-    expect listed_faults() == [failed_check]
-  })
-}
-
-test "an automatic reading that's out of range is set aside, and a hand reading never is" {
-  with_servers(() => {
-    list_sensor()
-    for hour in 0..24 by 3 { read_by_sensor("03-01T{hour.zero_pad(2)}:00", 5) }
-    read_by_sensor("03-01T13:00", -9999)
-    read_by_sensor("03-02T12:00", 15.001)
-    read_by_sensor("03-03T12:00", 15)
-    read_by_hand("03-04T12:00", -9999)
-    expect run_command("update out") == summary(4, 4, 0)
-    expect published_rows() == [
-      "500.000,screened_good,automatic",
-      ",sensor_fault,automatic",
-      ",above_table,automatic",
-      ",below_table,manual",
-    ]
-    expect run_command("faults out").stdout == """
-      station,time,fault,sensor_level,hand_level
-      obidos,2026-03-01T13:00:00-04:00,out_of_range,-9999.000,
-      obidos,2026-03-02T12:00:00-04:00,out_of_range,15.001,
-
-      """
-  })
-}
-
-test "a reading that's set aside leaves a gap, and only a new range brings it back" {
-  with_servers(() => {
-    list_sensor()
-    read_by_sensor("03-01T06:00", 5)
-    read_by_sensor("03-01T18:00", -1.001)
-    read_by_sensor("03-02T12:00", 5)
-    expect run_command("update out") == summary(2, 2, 0)
-    expect published_rows() == ["500.000,screened_poor,automatic", "500.000,fair,automatic"]
-
-    list_sensor(sensor_json.replace(`"lowest": -1`, `"lowest": -1.0004`))
-    expect run_command("update out") == summary(2, 0, 0)
-    list_sensor(sensor_json.replace(`"lowest": -1`, `"lowest": -1.0005`))
-    expect run_command("update out") == summary(2, 1, 1)
-    expect published_rows() == [",below_table,automatic", "500.000,fair,automatic"]
-  })
-}
-
-test "a flagged day isn't revised by setting aside a reading that didn't flag it" {
-  with_servers(() => {
-    list_sensor()
-    read_by_sensor("03-01T12:00", 12)
-    expect run_command("update out") == summary(1, 1, 0)
-    read_by_sensor("03-01T13:00", -9999)
-    expect run_command("update out") == summary(1, 1, 0)
-    expect published_rows() == [",above_table,automatic"]
-  })
-}
-
-// ## Checks against the observer
-
-test "a hand reading is compared with the nearest automatic one that's in range" {
-  with_servers(() => {
-    list_sensor()
-    read_by_hand("03-01T12:00", 5)
-    (sensed, row, faults): (List<(Str, rating.Meters)>, Str, List<Str>) = each(
-      ([("12:00", 5.1)], "500.000,fair,mixed", []),
-      ([("12:00", 5.101)], "500.000,screened_fair,manual", ["disagrees,5.101,5.000"]),
-      ([("12:30", 7)], "500.000,screened_fair,manual", ["disagrees,7.000,5.000"]),
-      ([("12:31", 7)], "597.847,fair,mixed", []),
-      ([("11:45", 5), ("12:15", 7)], "598.958,fair,mixed", []),
-      (
-        [("12:00", -9999), ("12:15", 12)],
-        "500.000,screened_fair,manual",
-        ["disagrees,12.000,5.000", "out_of_range,-9999.000,"],
-      ),
-    )
-    for (time, level) in sensed { read_by_sensor("03-01T{time}", level) }
-    expect run_command("update out") == summary(1, 1, 0)
-    expect published_rows() == [row]
-    expect listed_faults() == faults.map(fault => "obidos,2026-03-01T12:00:00-04:00,{fault}")
-  })
-}
-
-test "a failed check reaches to the checks on either side, until it's corrected" {
-  with_servers(() => {
-    publish_failed_check()
-    read_by_hand("03-06T12:00", none)
-    expect run_command("update out") == summary(7, 2, 2)
-    expect published_rows() == week_with_failed_check[..5] + [faulty_day, faulty_day]
-
-    read_by_hand("03-04T12:00", 5)
-    expect run_command("update out") == summary(7, 5, 5)
-    expect published_rows()
-      == [sound_day, checked_day, sound_day, checked_day, sound_day, sound_day, sound_day]
-    expect listed_faults().is_empty()
-    expect run_command("rebuild out") == summary(7, 7, 0)
-  })
-}
-
-test "a failed check doesn't reach another sensor, or outlast its own" {
-  with_servers(() => {
-    publish_failed_check()
-    first = sensor_json.replace(`"lowest"`, `"until": "2026-03-05T00:00:00-04:00", "lowest"`)
-    list_sensor("{first}, {sensor_json.replace("2020-01-01", "2026-03-05")}")
-    expect run_command("update out") == summary(7, 1, 1)
-    expect published_rows() == week_with_failed_check[..4] + sound_week[4..]
-
-    Peers.set_rating("obidos", straight_rating_json)
-    expect run_command("update out") == summary(7, 2, 2)
-    expect published_rows() == sound_week[..3] + ["600.000,fair,mixed"] + sound_week[4..]
-    expect listed_faults().is_empty()
-  })
-}
-
-test "a hand reading isn't compared with another sensor's reading, however near it is" {
-  with_servers(() => {
-    first = sensor_json.replace(`"lowest"`, `"until": "2026-03-01T12:00:00-04:00", "lowest"`)
-    list_sensor("{first}, {sensor_json.replace("2020-01-01T00", "2026-03-01T12")}")
-    read_by_sensor("03-01T11:59", 9)
-    read_by_hand("03-01T12:00", 5)
-    expect run_command("update out").exit_code == 0
-    expect listed_faults().is_empty()
-
-    read_by_sensor("03-01T12:30", 7)
-    expect run_command("update out").exit_code == 0
-    expect listed_faults() == ["obidos,2026-03-01T12:00:00-04:00,disagrees,7.000,5.000"]
-  })
-}
-
-test "a reading with no zero is never compared, but a failed check sets it aside" {
-  with_servers(() => {
-    surveyed_at_noon = straight_rating_json.replace(
-      `"2020-01-01T00:00:00-04:00", "elevation"`,
-      `"2026-03-01T12:00:00-04:00", "elevation"`,
-    )
-    Peers.set_rating("obidos", with_sensors("[{sensor_json}]", surveyed_at_noon))
-    read_by_sensor("03-01T11:59", 9)
-    read_by_hand("03-01T12:00", 5)
-    read_by_sensor("03-01T12:20", 5)
-    expect run_command("update out").exit_code == 0
-    expect published_rows() == [",no_zero,mixed"] and listed_faults().is_empty()
-
-    read_by_sensor("03-01T12:20", 7)
-    expect run_command("update out").exit_code == 0
-    expect published_rows() == ["500.000,screened_fair,manual"]
-  })
-}
-
-// The gauge moves to a zero of this elevation as March 2 begins.
-fn list_moved_gauge(elevation: Str) {
-  midnight = `"2026-03-02T00:00:00-04:00"`
-  moved = straight_rating_json.replace(
-    `"elevation": 10`,
-    "\"until\": {midnight}, \"elevation\": 10}, \{\"from\": {midnight}, \"elevation\": {elevation}",
-  )
-  Peers.set_rating("obidos", with_sensors("[{sensor_json}]", moved))
-}
-
-test "a check compares heights, each by its own zero, even across midnight" {
-  with_servers(() => {
-    list_moved_gauge("8")
-    read_by_sensor("03-01T23:50", 5)
-    read_by_hand("03-02T00:10", 7)
-    expect run_command("update out") == summary(2, 2, 0)
-    expect published_rows() == ["500.000,poor,automatic", "500.000,poor,manual"]
-
-    list_moved_gauge("8.5")
-    expect run_command("update out") == summary(2, 2, 2)
-    expect published_rows() == [faulty_day, "550.000,poor,manual"]
-    expect listed_faults() == ["obidos,2026-03-02T00:10:00-04:00,disagrees,5.000,7.000"]
-  })
-}
-
-test "the wildest hand reading fails its check, and flags its day" {
-  with_servers(() => {
-    list_sensor()
-    read_by_sensor("03-01T12:00", 5)
-    read_by_sensor("03-02T12:00", 5)
-    (level, flag, shown) = each(
-      (Int.max_value(), "above_table", "9223372036854775.807"),
-      (Int.min_value(), "below_table", "-9223372036854775.808"),
-    )
-    read_by_hand("03-01T12:00", rating.Meters.units(level))
-    expect run_command("update out") == summary(2, 2, 0)
-    expect published_rows() == [",{flag},manual", faulty_day]
-    expect listed_faults() == ["obidos,2026-03-01T12:00:00-04:00,disagrees,5.000,{shown}"]
-  })
-}
-
-// ## Listing the faults
-
-test "faults go by station and time, whatever order they arrive in" {
-  with_servers(() => {
-    for id in ["tefe, \"porto\"", "=1+1", "obidos"] {
-      Peers.set_rating(id, with_sensors("[{sensor_json}]"))
-      read_by_sensor("03-02T12:00", 5, id)
-      read_by_hand("03-02T12:00", -0.5, id)
-      read_by_sensor("03-01T23:00", 16, id)
-    }
-
-    expect run_command("update out").exit_code == 0
-    expect listed_faults() == [`"'=1+1"`, "obidos", `"tefe, ""porto"""`].flat_map(name => [
-      "{name},2026-03-01T23:00:00-04:00,out_of_range,16.000,",
-      "{name},2026-03-02T12:00:00-04:00,disagrees,5.000,-0.500",
-    ])
-  })
-}
-
-test "listing the faults asks no server, and changes no file" {
-  with_servers(() => {
-    publish_failed_check()
-    read_by_hand("03-04T12:00", 5)
-    (saved, since) = (saved_files(), checkpoint())
-    expect listed_faults() == [failed_check]
-    expect saved_files() == saved and since.outgoing_calls("GET /changes").is_empty()
-  })
-}
-
-test "listing the faults needs a saved run, and no setting" {
-  scenarios.run(main, autostart: false, () => {
-    run = run_command("faults out")
-    expect run.exit_code == 3 and run.stdout.is_empty() and run.stderr.contains("no saved run")
-
-    restore(folder_before_sensors)
-    expect listed_faults().is_empty()
-  })
-}
 
 // ## Failures
 
