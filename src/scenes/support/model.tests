@@ -2,7 +2,7 @@
 // Times are seconds after the midnight that begins 2026-03-01, lengths are millimeters, and flows
 // are liters a second. It calls none of the real code.
 import json
-import ./helpers { at }
+import ../../helpers { at }
 
 const seconds_a_day = 86_400
 
