@@ -1,8 +1,8 @@
 // Runs generated histories through the program and the slow model, and compares every answer.
 import server/scenarios { Behavior, Peers, read_file, run_command, set_peer, set_peer_behavior }
 import /src/helpers { at }
-import /src/scenes/support/model { Lag, Level, Model, Part, Shift, Site, Slot, Survey, Tick, Today }
 import /src/rating
+import ./support/model { Lag, Level, Model, Part, Shift, Site, Slot, Survey, Tick, Today }
 import ./support/ratings { without }
 import ./support/runs { lines_of, listed_faults, refusal, set_clock, summary, with_servers }
 import ./support/servers { FakeServers }

@@ -139,3 +139,43 @@ test "the wildest hand reading fails its check, and flags its day" {
     expect listed_faults() == ["obidos,2026-03-01T12:00:00-04:00,disagrees,5.000,{shown}"]
   })
 }
+
+// ## Limits that README.md gives
+
+test "a sensor that never reads within 30 minutes of the observer is never checked" {
+  with_servers(() => {
+    list_sensor()
+    for hour in 0..24 by 3 { read_by_sensor("03-01T{hour.zero_pad(2)}:00", 5) }
+    for time in ["07:00", "17:00"] { read_by_hand("03-01T{time}", 9) }
+    expect run_command("update out") == summary(1, 1, 0)
+    expect published_rows() == ["550.000,good,mixed"] and listed_faults().is_empty()
+  })
+}
+
+test "a failed check with no check before it reaches back over its sensor's whole record" {
+  with_servers(() => {
+    list_sensor()
+    for day in 1..=28 { read_by_sensor("03-{day.zero_pad(2)}T12:00", 5) }
+    expect run_command("update out") == summary(28, 28, 0)
+
+    read_by_hand("03-28T12:00", 6)
+    expect run_command("update out") == summary(28, 28, 28)
+    expect published_rows() == List.filled(27, faulty_day) + ["600.000,screened_fair,manual"]
+  })
+}
+
+test "a new entry in `sensors` clears a fault from then on, even if it only widens the range" {
+  with_servers(() => {
+    list_sensor()
+    for day in 1..=7 { read_by_sensor("03-0{day}T12:00", 5) }
+    read_by_hand("03-02T12:00", 6)
+    expect run_command("update out") == summary(7, 7, 0)
+
+    first = sensor_json.replace(`"lowest"`, `"until": "2026-03-03T00:00:00-04:00", "lowest"`)
+    wider = sensor_json.replace("2020-01-01", "2026-03-03").replace("15", "16")
+    list_sensor("{first}, {wider}")
+    expect run_command("update out") == summary(7, 5, 5)
+    expect published_rows()
+      == [faulty_day, "600.000,screened_fair,manual"] + List.filled(5, sound_day)
+  })
+}

@@ -1,9 +1,10 @@
 // A folder in which a file is missing, damaged or from a backup.
 import server/scenarios { Peers, read_file, read_file_bytes, remove_file, run_command, write_file }
-import ./support/levels { read_by_hand }
-import ./support/runs { refusal, summary, with_servers }
+import ./support/levels { read_by_hand, read_by_sensor }
+import ./support/ratings { list_sensor }
+import ./support/runs { lines_of, published_rows, refusal, summary, with_servers }
 import ./support/servers { FakeServers }
-import ./support/setups { publish_and_correct, send_three_days }
+import ./support/setups { publish_and_correct, send_three_days, sound_day }
 
 with scenarios, Peers = FakeServers.new()
 
@@ -55,5 +56,22 @@ test "a damaged state is reported, and isn't overwritten" (position: u16, is_cut
     for command in ["update", "rebuild", "faults"] {
       expect refusal(command, 3).contains("is damaged")
     }
+  })
+}
+
+test "restoring state.bin alone can change a row with no line in the list, as README.md says" {
+  with_servers(() => {
+    list_sensor()
+    read_by_sensor("03-01T12:00", 5)
+    expect run_command("update out") == summary(1, 1, 0)
+    backup = read_file_bytes("out/state.bin") else panic("it was saved")
+    read_by_sensor("03-02T12:00", 5)
+    expect run_command("update out") == summary(2, 1, 0)
+
+    write_file("out/state.bin", backup)
+    read_by_sensor("03-02T12:00", 7)
+    expect run_command("update out") == summary(2, 1, 0)
+    expect published_rows() == [sound_day, "700.000,fair,automatic"]
+    expect lines_of("out/revised.csv").is_empty()
   })
 }

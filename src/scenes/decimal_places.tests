@@ -3,8 +3,8 @@ import server/scenarios { CommandResult, Peers, remove_file, run_command }
 import /src/helpers { Noise }
 import /src/rating
 import ./support/levels { read_by_sensor, send_level_as_written }
-import ./support/ratings { list_both_stations, straight_rating_json }
-import ./support/runs { lines_of, refusal, saved_files, summary, with_servers }
+import ./support/ratings { list_both_stations, list_sensor, straight_rating_json }
+import ./support/runs { lines_of, published_rows, refusal, saved_files, summary, with_servers }
 import ./support/servers { FakeServers }
 
 with scenarios, Peers = FakeServers.new()
@@ -120,5 +120,18 @@ test "a number with extra decimal places gives just what its rounded value gives
     noisy = outcome_of_numbers(numbers.map(((amount, noise)) => noise.around(amount)))
     expect noisy
       == outcome_of_numbers(numbers.map(((amount, _)) => "{rating.Meters.units(amount)}"))
+  })
+}
+
+test "a level in quotes is rounded in the same way, but can't have an exponent" {
+  with_servers(() => {
+    list_sensor()
+    send_level_as_written(1, `"5.0005"`)
+    expect run_command("update out") == summary(1, 1, 0)
+    expect published_rows() == ["500.100,fair,automatic"]
+
+    send_level_as_written(2, `"5e0"`)
+    expect refusal("update", 1)
+      == "riverflow: can't read the feed: change 2 (station obidos): level must be a number\n"
   })
 }

@@ -1,11 +1,16 @@
 // Folders that an earlier release saved.
+import time
 import server/scenarios { Peers, read_file, run_command }
 import ./support/levels { read_by_hand, read_by_sensor, read_in_2062 }
-import ./support/old_folders { folder_before_holding_back, folder_before_sensors, restore }
+import ./support/old_folders {
+  folder_before_holding_back, folder_before_sensors, folder_with_run_date, restore,
+}
 import ./support/ratings { list_sensor, straight_rating_json }
-import ./support/runs { lines_of, listed_faults, published_rows, run_at, summary, with_servers }
+import ./support/runs {
+  lines_of, listed_faults, published_rows, run_at, saved_files, set_clock, summary, with_servers,
+}
 import ./support/servers { FakeServers }
-import ./support/setups { send_sound_week, sound_day, week_with_failed_check }
+import ./support/setups { faulty_day, send_sound_week, sound_day, week_with_failed_check }
 
 with scenarios, Peers = FakeServers.new()
 
@@ -84,5 +89,32 @@ test "a folder from a release that saved no date is updated on any date" {
   with_servers(() => {
     resume_from_before_holding_back()
     expect run_at("03-02T12:00") == summary(1, 0, 2)
+  })
+}
+
+// ## From since the run's date has been saved
+
+test "a folder with a failed check and a held day is saved as it was, and carries on" {
+  with_servers(() => {
+    restore(folder_with_run_date)
+    saved = saved_files()
+    list_sensor()
+    for day in 1..=3 { read_by_sensor("03-0{day}T12:00", 5) }
+    read_in_2062(5)
+    read_by_hand("03-02T12:00", 6)
+
+    set_clock(time.parse("2027-01-07T19:00:00-04:00") else panic("that's a time"))
+    expect run_command("update out") == summary(3, 0, 0)
+    expect saved_files() == saved
+    expect listed_faults() == ["obidos,2026-03-02T12:00:00-04:00,disagrees,5.000,6.000"]
+
+    read_by_hand("03-02T12:00", none)
+    expect run_command("update out") == summary(3, 4, 3)
+    expect published_rows() == [sound_day, sound_day, sound_day]
+    expect lines_of("out/revised.csv")[3..] == [
+      "2,2027-01-07,obidos,2026-03-01,{faulty_day},{sound_day}",
+      "2,2027-01-07,obidos,2026-03-02,600.000,screened_fair,manual,{sound_day}",
+      "2,2027-01-07,obidos,2026-03-03,{faulty_day},{sound_day}",
+    ]
   })
 }

@@ -212,3 +212,28 @@ test "a rating may be emptied if its station has no published row, or no reading
     expect run_command("update out") == summary(0, 0, 1)
   })
 }
+
+// ## Both at once
+
+test "the message counts just the unlisted stations with flows, or else all that lost a rating" {
+  with_servers(() => {
+    for id in ["manaus", "obidos", "tefe"] {
+      Peers.set_rating(id, with_sensors("[{sensor_json}]"))
+      read_by_sensor("03-01T12:00", if id == "tefe" { 12 } else { 5 }, id)
+    }
+
+    expect run_command("update out") == summary(3, 3, 0)
+
+    Peers.set_rating("manaus", without(["tables"], with_sensors("[{sensor_json}]")))
+    for id in ["obidos", "tefe"] { Peers.drop_rating(id) }
+    expect refusal("update", 1)
+      == "riverflow: the rating server's list lacks 1 station with published flows, such as "
+        + "obidos: mend the server, or run `rebuild`, which accepts it and blanks those flows\n"
+
+    list_sensor()
+    expect refusal("update", 1)
+      == "riverflow: the rating server has lost all of the zeros or all of the tables of "
+        + "2 stations with published rows, such as \"manaus\": mend the server, or run `rebuild`, "
+        + "which accepts it and changes those rows\n"
+  })
+}
