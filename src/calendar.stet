@@ -27,8 +27,9 @@ pub fn date_of(instant: Moment) -> Date {
   time.date(instant + utc_offset)
 }
 
-// Whether a day is held back, given the first one that is, if any.
-pub fn is_held(date: Date, held_from: Date?) -> Bool { held_from is some(first) and date >= first }
+// Whether a run holds this day back, since it hasn't ended. The releases that saved no date held
+// nothing back.
+pub fn is_held(date: Date, run_date: Date?) -> Bool { run_date is some(today) and date >= today }
 
 // RFC 3339 in Amazon Time. It's shifted first, since the calendar's last hours are beyond it in
 // UTC.

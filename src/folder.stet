@@ -16,12 +16,15 @@ pub data State {
   position: feed.Position,
   ledger: Ledger,
   history: History,
-  // The date of the run that saved this. The ledger has rows from then on, but they aren't
-  // published. Earlier releases held nothing back.
-  held_from: Date? = none,
+  // The date of the run that saved this, or none if its release saved no date. The ledger's rows
+  // from this date on are held back, and no update may run on an earlier one.
+  run_date: Date? = none,
 }
 
-pub State is Bytes { is_saved = true }
+pub State is Bytes {
+  is_saved = true
+  run_date as "held_from"
+}
 
 // Whether it has the log's readings up to its position, and no row that they wouldn't give.
 pub spec fn State.follows(self, log: [feed.Entry]) -> Bool {
@@ -35,21 +38,21 @@ pub fn State.new() -> State {
 }
 
 pub spec fn State.has_published_row(self, id: Text, date: Date) -> Bool {
-  not calendar.is_held(date, @held_from) and @ledger.row_on(id, date) is not none
+  not calendar.is_held(date, @run_date) and @ledger.row_on(id, date) is not none
 }
 
 pub spec fn State.has_published_flow(self, id: Text, date: Date) -> Bool {
-  not calendar.is_held(date, @held_from) and @ledger.has_flow_on(id, date)
+  not calendar.is_held(date, @run_date) and @ledger.has_flow_on(id, date)
 }
 
 pub fn State.published_rows(self) -> Rows {
   claim every id: Text, date: Date {
     result.get((id, date))
-      == if calendar.is_held(date, @held_from) { none } else { @ledger.row_on(id, date) }
+      == if calendar.is_held(date, @run_date) { none } else { @ledger.row_on(id, date) }
   }
 
   var rows = @ledger.rows()
-  rows.retain((key, _) => not calendar.is_held(key.1, @held_from))
+  rows.retain((key, _) => not calendar.is_held(key.1, @run_date))
   rows
 }
 

@@ -69,21 +69,21 @@ pub spec fn Ledger.has_flow_on(self, id: Text, date: Date) -> Bool {
   @row_on(id, date)?.outcome is some(:flow(_, _))
 }
 
-pub fn Ledger.ids_with_flows(self, held_from: Date?) -> List<Text> {
+pub fn Ledger.ids_with_flows(self, run_date: Date?) -> List<Text> {
   claim every id: Text {
     result.has(id) == any date: Date {
-      not calendar.is_held(date, held_from) and @has_flow_on(id, date)
+      not calendar.is_held(date, run_date) and @has_flow_on(id, date)
     }
   }
 
-  @stations.keys().filter(id => @stations[id].has_flows(held_from))
+  @stations.keys().filter(id => @stations[id].has_flows(run_date))
 }
 
 // Each station that has a row which isn't held back, with the rating that gave it.
-pub fn Ledger.published_ratings(self, held_from: Date?) -> Map<Text, Rating> {
+pub fn Ledger.published_ratings(self, run_date: Date?) -> Map<Text, Rating> {
   claim every id: Text {
     result.has(id) == any date: Date {
-      not calendar.is_held(date, held_from) and @row_on(id, date) is not none
+      not calendar.is_held(date, run_date) and @row_on(id, date) is not none
     }
   }
 
@@ -91,7 +91,7 @@ pub fn Ledger.published_ratings(self, held_from: Date?) -> Map<Text, Rating> {
 
   var ratings = Map<Text, Rating>()
   for id, each in @stations {
-    if each.has_rows(held_from) { ratings[id] = each.rating }
+    if each.has_rows(run_date) { ratings[id] = each.rating }
   }
 
   ratings

@@ -95,8 +95,8 @@ fn catch_up(servers: Servers, edit state: State) -> Int {
 
   // These come first, since a change clears its day's row. A rebuild begins with no rows, so it
   // accepts any list and any rating.
-  had_flows = state.ledger.ids_with_flows(state.held_from)
-  had_ratings = state.ledger.published_ratings(state.held_from)
+  had_flows = state.ledger.ids_with_flows(state.run_date)
+  had_ratings = state.ledger.published_ratings(state.run_date)
 
   state.position = servers.levels.follow(state.position, edit state.ledger) catch e {
     fail match e {
@@ -194,7 +194,7 @@ fn run(mode: Mode, path: Path) {
     mode is :update
       and (last folder.load returned saved
         and last calendar.date_of returned today
-        and saved.held_from is some(last_run)
+        and saved.run_date is some(last_run)
         and today < last_run)
       and catch_up never called
       and folder.publish never called
@@ -244,15 +244,15 @@ fn run(mode: Mode, path: Path) {
   claim before folder.publish(_, state) {
     last folder.load returned saved
       and last calendar.date_of returned today
-      and state.held_from == today
-      and if mode is :update and saved.held_from is some(last_run) { last_run <= today }
+      and state.run_date == today
+      and if mode is :update and saved.run_date is some(last_run) { last_run <= today }
   }
 
   // An update never takes out a published day that still has a row, unless it was published by a
   // release that held nothing back.
   claim before folder.publish(_, state) {
     last folder.load returned saved
-      and if mode is :update and saved.held_from is not none {
+      and if mode is :update and saved.run_date is not none {
         every key, _ in saved.published_rows() {
           state.published_rows().get(key) == state.ledger.row_on(key.0, key.1)
         }
@@ -328,7 +328,7 @@ fn run(mode: Mode, path: Path) {
   // This comes after the wait for the lock, and before the feed is read. So a day is only published
   // from what the feed held once it had ended.
   today = calendar.date_of(Clock.now())
-  if mode is :update and state.held_from is some(last_run) and today < last_run {
+  if mode is :update and state.run_date is some(last_run) and today < last_run {
     fail clock_set_back(today, last_run)
   }
 
@@ -337,7 +337,7 @@ fn run(mode: Mode, path: Path) {
   recomputed = catch_up(servers, edit state)
   if state.position.sequence == 0 and not before.is_empty() { fail empty_feed() }
 
-  state.held_from = today
+  state.run_date = today
   after = state.published_rows()
   revised = state.history.record(before, after, today)
 
@@ -411,7 +411,7 @@ pub proof fn updating_matches_rebuilding(
   require is_up_to_date(updated, log, ratings), is_up_to_date(rebuilt, log, ratings)
   require updated.position.sequence == rebuilt.position.sequence
   claim updated.ledger.rows() == rebuilt.ledger.rows()
-  claim if updated.held_from == rebuilt.held_from {
+  claim if updated.run_date == rebuilt.run_date {
     updated.published_rows() == rebuilt.published_rows()
   }
 

@@ -119,19 +119,19 @@ pub fn Station.new() -> Station {
 }
 
 // Whether a day that isn't held back has a flow.
-pub fn Station.has_flows(self, held_from: Date?) -> Bool {
+pub fn Station.has_flows(self, run_date: Date?) -> Bool {
   claim result == any date: Date {
-    not is_held(date, held_from) and @row_on(date)?.outcome is some(:flow(_, _))
+    not is_held(date, run_date) and @row_on(date)?.outcome is some(:flow(_, _))
   }
 
-  @days.any((date, day) => not is_held(date, held_from) and day.row?.outcome is some(:flow(_, _)))
+  @days.any((date, day) => not is_held(date, run_date) and day.row?.outcome is some(:flow(_, _)))
 }
 
 // Whether a day that isn't held back has a row, with or without a flow.
-pub fn Station.has_rows(self, held_from: Date?) -> Bool {
-  claim result == any date: Date { not is_held(date, held_from) and @row_on(date) is not none }
+pub fn Station.has_rows(self, run_date: Date?) -> Bool {
+  claim result == any date: Date { not is_held(date, run_date) and @row_on(date) is not none }
 
-  @days.any((date, day) => not is_held(date, held_from) and day.row is not none)
+  @days.any((date, day) => not is_held(date, run_date) and day.row is not none)
 }
 
 // A day whose last reading was withdrawn is still there until the next refresh.
