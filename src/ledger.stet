@@ -5,7 +5,7 @@ import time { Date }
 import ./calendar { LocalTime }
 import ./daily { Row }
 import ./rating { Meters, Rating }
-import ./readings { Reading, Source, is_in_order, is_revision }
+import ./readings { Reading, Source, is_in_order, is_only_change }
 import ./screening { Fault }
 import ./station { Station }
 
@@ -107,7 +107,7 @@ pub fn Ledger.has_readings(self, id: Text) -> Bool {
 pub spec fn is_applied(was: Ledger, now: Ledger, change: Change) -> Bool {
   every id: Text, date: Date {
     if id == change.station and date == change.when.date {
-      is_revision(
+      is_only_change(
         was.readings_on(id, date),
         now.readings_on(id, date),
         change.when.since_midnight,
@@ -177,7 +177,7 @@ pub fn Ledger.settle(edit self, ratings: Map<Text, Rating>) -> Int {
     }
 
     spec was = each
-    each.set_rating(rating_of(ratings, id))
+    each.set_rating_and_recheck(rating_of(ratings, id))
     recomputed += each.refresh()
     proof station.same_readings_give_same_observations(was, each)
     prove if (old self).is_sound() { each.is_settled_with(rating_of(ratings, id)) }

@@ -44,7 +44,7 @@ pub fn Readings.empty() -> Readings { Readings {} }
 // Adds or corrects a reading, or withdraws it if there's no level. Returns whether that changed
 // anything.
 pub fn Readings.set(edit self, time: SinceMidnight, source: Source, level: Meters?) -> Bool {
-  claim is_revision((old self).list, @list, time, source, level)
+  claim is_only_change((old self).list, @list, time, source, level)
   claim result == (@list != (old self).list)
 
   at = @list.partition_point(each => rank(each.time, each.source) < rank(time, source))
@@ -65,7 +65,7 @@ pub fn Readings.set(edit self, time: SinceMidnight, source: Source, level: Meter
 }
 
 // Whether this time and source now have just this level, and the other readings are as they were.
-pub spec fn is_revision(
+pub spec fn is_only_change(
   before: [Reading],
   after: [Reading],
   time: SinceMidnight,

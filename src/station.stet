@@ -4,7 +4,7 @@ import time { Date }
 import ./calendar { LocalTime, is_held }
 import ./daily { Row }
 import ./rating { Meters, Rating, have_same_in_force }
-import ./readings { Reading, Readings, Source, is_in_order, is_revision }
+import ./readings { Reading, Readings, Source, is_in_order, is_only_change }
 import ./screening { Check, Fault, Observation, are_checks_of, is_chronological }
 
 // `row` is none while the day is waiting to be recomputed.
@@ -14,7 +14,7 @@ pub data Day { readings: Readings, row: Row? }
 pub type Station {
   pub readonly rating: Rating,
   pub readonly days: Map<Date, Day>,
-  // The checks that the rows go by. They're found again by `set_rating`.
+  // The checks that the rows go by. They're found again by `set_rating_and_recheck`.
   pub readonly checks: List<Check> = [],
 }
   claim every method {
@@ -143,7 +143,7 @@ pub fn Station.has_readings(self) -> Bool {
 
 // Adds or corrects a reading, or withdraws it if there's no level.
 pub fn Station.set_reading(edit self, when: LocalTime, source: Source, level: Meters?) {
-  claim is_revision(
+  claim is_only_change(
     (old self).readings_on(when.date),
     @readings_on(when.date),
     when.since_midnight,
@@ -168,7 +168,7 @@ pub fn Station.set_reading(edit self, when: LocalTime, source: Source, level: Me
 
 // Checks this rating's sensors against the readings as they now stand. The rating and the checks
 // change together, so that a day is only made stale by what they do between them.
-pub fn Station.set_rating(edit self, rating: Rating) {
+pub fn Station.set_rating_and_recheck(edit self, rating: Rating) {
   claim @rating == rating and are_checks_of(@checks, (old self).observations(), rating)
   claim every date: Date { @readings_on(date) == (old self).readings_on(date) }
 
@@ -178,7 +178,12 @@ pub fn Station.set_rating(edit self, rating: Rating) {
     (old self).is_changed_by(rating, @checks, date) or @row_on(date) == (old self).row_on(date)
   }
 
-  checks = if rating.sensors.is_empty() { [] } else { screening.checks(@record(), rating) }
+  checks = if rating.sensors.is_empty() {
+    []
+  } else {
+    screening.checks(@list_observations(), rating)
+  }
+
   if rating == @rating and checks == @checks { return }
   for date, edit day in @days {
     invariant if (old self).is_sound() {
@@ -203,22 +208,22 @@ pub fn Station.set_rating(edit self, rating: Rating) {
 pub fn Station.faults(self) -> List<Fault> {
   claim every fault: Fault { result.has(fault) == @has_fault(fault) }
 
-  screening.faults(@record(), @rating, @checks)
+  screening.faults(@list_observations(), @rating, @checks)
 }
 
 // All of the readings, in order of time.
-fn Station.record(self) -> List<Observation> {
+fn Station.list_observations(self) -> List<Observation> {
   claim result == @observations()
 
   dates = @days.keys().sorted()
-  var record = List<Observation>()
+  var listed = List<Observation>()
   for at, date in dates {
-    invariant record == @observations_on(dates[..at])
+    invariant listed == @observations_on(dates[..at])
 
-    record.append(@days[date].readings.list.map(reading => screening.observation(date, reading)))
+    listed.append(@days[date].readings.list.map(reading => screening.observation(date, reading)))
   }
 
-  record
+  listed
 }
 
 fn is_affected(
