@@ -23,14 +23,17 @@ pub type Points = List<Point>
 pub data Table { from: Moment, until: Moment? = none, points: Points }
   where is_before(from, until), "must begin before it ends"
 
+// One end of a sensor's range. It's a level on the gauge, and not a height.
+pub type LevelLimit = Meters where -10_000 <= it <= 10_000
+
 pub type Tolerance = Meters where 0 <= it <= 10_000
 
-// What takes the automatic readings. Its range is one of levels on the gauge, and not of heights.
+// What takes the automatic readings.
 pub data Sensor {
   from: Moment,
   until: Moment? = none,
-  lowest: Elevation,
-  highest: Elevation,
+  lowest: LevelLimit,
+  highest: LevelLimit,
   tolerance: Tolerance,
 }
   where is_before(from, until), "must begin before it ends",
