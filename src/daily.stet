@@ -7,11 +7,21 @@ import ./rating {
 import ./readings { Reading, Source, is_in_order }
 import ./screening { Check }
 
-// How well a day's readings cover it, and whether some were set aside.
-pub type Coverage = good | fair | poor | screened_good | screened_fair | screened_poor
+// How well a day's readings cover it, which goes by the longest gap between them.
+pub type Coverage = good | fair | poor
+
+// The label that a flow is published and saved with. A screened day had some readings set aside.
+pub table Quality | coverage: Coverage {
+  good            | :good
+  fair            | :fair
+  poor            | :poor
+  screened_good   | :good
+  screened_fair   | :fair
+  screened_poor   | :poor
+}
 
 // A flagged day has nowhere to put a flow, and nor has one whose readings were all set aside.
-pub type Outcome = flow(Flow, Coverage) | flagged(Flag) | sensor_fault
+pub type Outcome = flow(Flow, Quality) | flagged(Flag) | sensor_fault
 
 pub type Sources = automatic | manual | mixed
 
@@ -54,13 +64,16 @@ pub fn row(date: Date, readings: [Reading], rating: Rating, checks: [Check]) -> 
   if kept.size == readings.size { return plain }
   found = plain else return Row { outcome: :sensor_fault, sources: :automatic }
   :flow(flow, label) = found.outcome else return found
-  Row { ..found, outcome: :flow(flow, screened(label)) }
+  Row { ..found, outcome: :flow(flow, quality(label.coverage, is_screened: true)) }
 }
 
-table screened(label: Coverage) -> Coverage {
-  :good or :screened_good => :screened_good
-  :fair or :screened_fair => :screened_fair
-  :poor or :screened_poor => :screened_poor
+table quality(coverage: Coverage, is_screened: Bool) -> Quality {
+  :good | false => :good
+  :fair | false => :fair
+  :poor | false => :poor
+  :good | true  => :screened_good
+  :fair | true  => :screened_fair
+  :poor | true  => :screened_poor
 }
 
 // The row that these readings give if they all count.
@@ -166,7 +179,7 @@ fn outcome(day: [Converted]) -> Outcome {
 
   if flags_of(day).min_by(priority) is some(flag) { return :flagged(flag) }
   samples = samples_of(day)
-  :flow(mean_flow(samples), coverage(longest_gap(samples)))
+  :flow(mean_flow(samples), quality(coverage_of(longest_gap(samples)), is_screened: false))
 }
 
 fn flags_of(day: [Converted]) -> List<Flag> {
@@ -261,7 +274,7 @@ fn longest_gap(samples: [Sample]) -> Duration {
   max(longest, 24h - previous)
 }
 
-fn coverage(gap: Duration) -> Coverage {
+fn coverage_of(gap: Duration) -> Coverage {
   if gap <= 3h { :good } else if gap <= 12h { :fair } else { :poor }
 }
 
@@ -294,9 +307,9 @@ spec fn replaces(by_hand: Converted, other: Converted) -> Bool {
   by_hand.time == other.time and by_hand.source == :manual and other.source == :automatic
 }
 
-spec fn is_summary(flow: Flow, label: Coverage, day: [Converted]) -> Bool {
+spec fn is_summary(flow: Flow, label: Quality, day: [Converted]) -> Bool {
   any samples: List<Sample> {
-    are_samples_of(samples, day) and is_mean(flow, samples) and is_label(label, samples)
+    are_samples_of(samples, day) and is_mean(flow, samples) and label == plain_label(samples)
   }
 }
 
@@ -339,13 +352,9 @@ spec fn doubled_volume(samples: [Sample], until: Int) -> Int {
     + (previous.flow.units + sample.flow.units) * (sample.time.micros() - previous.time.micros())
 }
 
-spec fn is_label(label: Coverage, samples: [Sample]) -> Bool {
-  match label {
-    :good => has_no_gap_over(3h, samples)
-    :fair => has_no_gap_over(12h, samples) and not has_no_gap_over(3h, samples)
-    :poor => not has_no_gap_over(12h, samples)
-    :screened_good | :screened_fair | :screened_poor => false
-  }
+spec fn plain_label(samples: [Sample]) -> Quality {
+  if has_no_gap_over(3h, samples) { return :good }
+  if has_no_gap_over(12h, samples) { :fair } else { :poor }
 }
 
 spec fn has_no_gap_over(limit: Duration, samples: [Sample]) -> Bool {

@@ -70,7 +70,7 @@ fn cells(row: Row) -> List<Text> {
   claim if row.outcome is :flow(flow, _) { result[0] == "{flow}" }
 
   match row.outcome {
-    :flow(flow, coverage) => ["{flow}", coverage.name, row.sources.name]
+    :flow(flow, quality) => ["{flow}", quality.name, row.sources.name]
     :flagged(flag) => ["", flag.name, row.sources.name]
     :sensor_fault => ["", "sensor_fault", row.sources.name]
   }
