@@ -1,6 +1,7 @@
 // The list of revised days. It only grows, so a user who skips some runs misses nothing.
 import bytes { Bytes }
 import time { Date }
+import ./calendar { is_held }
 import ./daily { Row }
 import ./ledger { Rows }
 
@@ -10,10 +11,14 @@ pub data RevisedDay { station: Text, date: Date, before: Row?, after: Row? }
 // The days that one run revised.
 pub data Revision { made_on: Date, days: List<RevisedDay> }
 
+// How far each station has got: the latest date that it has published and that isn't held back. A
+// day that appears on or before that date is late, and one after it is news.
+type Progress = Map<Text, Date>
+
 pub type History {
   pub readonly revisions: List<Revision>,
-  // The last date that each station has ever published, apart from those that are held back. A day
-  // after it is news, and not a revision. An earlier release may have saved a held date here.
+  // How far each station had got when this was saved. A date here may now be held back, if the
+  // clock has gone back or an earlier release published it early.
   published_through: Map<Text, Date>,
 }
 
@@ -42,14 +47,108 @@ pub fn History.record(edit self, before: Rows, after: Rows, today: Date) -> Size
     }
   }
 
-  // The old rows may have dates that have ended since they were published. So may the removed ones,
-  // if they were taken away to be held back.
-  advance(edit @published_through, removed_rows(@revisions), today)
-  advance(edit @published_through, before, today)
-  days = changed_days(before, after) + late_days(before, after, @published_through, today)
-  advance(edit @published_through, after, today)
+  var progress = @progress(before, today)
+  days = changed_days(before, after) + late_days(before, after, progress)
   if not days.is_empty() { @revisions.push(Revision { made_on: today, days }) }
+
+  // A saved date moves backward here if it's held back, since it gives way to one that counts.
+  advance_by_rows(edit progress, after, today)
+  for id, last in progress { @published_through[id] = last }
+
   days.size
+}
+
+fn changed_days(before: Rows, after: Rows) -> List<RevisedDay> {
+  claim has_no_repeats(result)
+  claim every key, row in before { after.get(key) == row or is_on(result, key) }
+  claim every day in result {
+    is_true_change(day, before, after) and day.before is not none
+  }
+
+  var days = List<RevisedDay>()
+  for key, row in before {
+    invariant every day in days { not _rest.has((day.station, day.date)) }
+
+    if after.get(key) != row {
+      days.push(RevisedDay { station: key.0, date: key.1, before: row, after: after.get(key) })
+    }
+  }
+
+  days
+}
+
+fn late_days(before: Rows, after: Rows, progress: Progress) -> List<RevisedDay> {
+  claim has_no_repeats(result)
+  claim every key, _ in after {
+    if not before.has(key) and has_got_to(progress, key.0, key.1) { is_on(result, key) }
+  }
+
+  claim every day in result {
+    is_true_change(day, before, after)
+      and day.before is none
+      and has_got_to(progress, day.station, day.date)
+  }
+
+  var days = List<RevisedDay>()
+  for key, row in after {
+    invariant every day in days { not _rest.has((day.station, day.date)) }
+
+    if not before.has(key) and progress.get(key.0) is some(last) and key.1 <= last {
+      days.push(RevisedDay { station: key.0, date: key.1, before: none, after: row })
+    }
+  }
+
+  days
+}
+
+// ## How far each station has got
+
+// How far each station had got before this run, whose old rows are `published`.
+fn History.progress(self, published: Rows, today: Date) -> Progress {
+  claim every id: Text, date: Date {
+    has_got_to(result, id, date) == is_late(self, published, today, id, date)
+  }
+
+  var progress = Progress()
+  for id, date in @published_through { advance(edit progress, id, date, today) }
+
+  // That's usually the answer. But only one date is saved for a station, which may now be held
+  // back, and a later one that was held back then may have ended since. So look at every day that
+  // has been published, each of which is either still there or was listed as removed.
+  advance_by_rows(edit progress, removed_rows(@revisions), today)
+  advance_by_rows(edit progress, published, today)
+  progress
+}
+
+// This only ever moves a station forward. A held date doesn't count, or one reading with a mistyped
+// year would make every new day late.
+fn advance(edit progress: Progress, id: Text, date: Date, today: Date) {
+  claim every other: Text, day: Date {
+    has_got_to(progress, other, day)
+      == (has_got_to(old progress, other, day) or (other == id and day <= date < today))
+  }
+
+  if is_held(date, today) { return }
+  edit last = progress.get_or_insert(id, date)
+  if last < date { last = date }
+}
+
+fn advance_by_rows(edit progress: Progress, rows: Rows, today: Date) {
+  claim every id: Text, date: Date {
+    has_got_to(progress, id, date)
+      == (has_got_to(old progress, id, date) or reaches(rows, today, id, date))
+  }
+
+  for (id, date), _ in rows {
+    invariant every other: Text, day: Date {
+      has_got_to(progress, other, day)
+        == (has_got_to(old progress, other, day) or any key, _ in rows {
+          not _rest.has(key) and key.0 == other and day <= key.1 < today
+        })
+    }
+
+    advance(edit progress, id, date, today)
+  }
 }
 
 fn removed_rows(revisions: [Revision]) -> Rows {
@@ -65,36 +164,8 @@ fn removed_rows(revisions: [Revision]) -> Rows {
   rows
 }
 
-spec fn was_removed(revisions: [Revision], key: (Text, Date)) -> Bool {
-  any revision in revisions {
-    any day in revision.days { is_removal(day, key) }
-  }
-}
-
-spec fn is_removal(day: RevisedDay, key: (Text, Date)) -> Bool {
-  (day.station, day.date) == key and day.before is not none and day.after is none
-}
-
-// A date that hasn't ended says nothing of how far a station has got.
-fn advance(edit published_through: Map<Text, Date>, rows: Rows, today: Date) {
-  claim every id: Text, date: Date {
-    is_reached(published_through, today, id, date)
-      == (is_reached(old published_through, today, id, date) or reaches(rows, today, id, date))
-  }
-
-  for (id, date), _ in rows {
-    invariant every other: Text, day: Date {
-      is_reached(published_through, today, other, day)
-        == (is_reached(old published_through, today, other, day) or any key, _ in rows {
-          not _rest.has(key) and key.0 == other and day <= key.1 < today
-        })
-    }
-
-    if date >= today { continue }
-    edit last = published_through.get_or_insert(id, date)
-    if not date <= last < today { last = date }
-  }
-}
+// ## What the list means
+// These compare dates themselves, and don't call `is_held`, so that they can catch a slip there.
 
 // Whether going from one history to the other records just this change of rows, and forgets
 // nothing.
@@ -122,6 +193,10 @@ pub spec fn is_recorded(
   is_listed and is_advanced
 }
 
+spec fn has_got_to(progress: Progress, id: Text, date: Date) -> Bool {
+  progress.get(id) is some(last) and date <= last
+}
+
 spec fn is_reached(published_through: Map<Text, Date>, today: Date, id: Text, date: Date) -> Bool {
   published_through.get(id) is some(last) and date <= last < today
 }
@@ -138,6 +213,16 @@ spec fn is_late(history: History, rows: Rows, today: Date, id: Text, date: Date)
     or any later: Date {
       date <= later < today and was_removed(history.revisions, (id, later))
     }
+}
+
+spec fn was_removed(revisions: [Revision], key: (Text, Date)) -> Bool {
+  any revision in revisions {
+    any day in revision.days { is_removal(day, key) }
+  }
+}
+
+spec fn is_removal(day: RevisedDay, key: (Text, Date)) -> Bool {
+  (day.station, day.date) == key and day.before is not none and day.after is none
 }
 
 // Whether the list has every published day that changed or disappeared and every late one, once
@@ -179,47 +264,4 @@ spec fn has_no_repeats(days: [RevisedDay]) -> Bool {
       days[i].station != days[j].station or days[i].date != days[j].date
     }
   }
-}
-
-fn changed_days(before: Rows, after: Rows) -> List<RevisedDay> {
-  claim has_no_repeats(result)
-  claim every key, row in before { after.get(key) == row or is_on(result, key) }
-  claim every day in result {
-    is_true_change(day, before, after) and day.before is not none
-  }
-
-  var days = List<RevisedDay>()
-  for key, row in before {
-    invariant every day in days { not _rest.has((day.station, day.date)) }
-
-    if after.get(key) != row {
-      days.push(RevisedDay { station: key.0, date: key.1, before: row, after: after.get(key) })
-    }
-  }
-
-  days
-}
-
-fn late_days(before: Rows, after: Rows, reached: Map<Text, Date>, today: Date) -> List<RevisedDay> {
-  claim has_no_repeats(result)
-  claim every key, _ in after {
-    if not before.has(key) and is_reached(reached, today, key.0, key.1) { is_on(result, key) }
-  }
-
-  claim every day in result {
-    is_true_change(day, before, after)
-      and day.before is none
-      and is_reached(reached, today, day.station, day.date)
-  }
-
-  var days = List<RevisedDay>()
-  for key, row in after {
-    invariant every day in days { not _rest.has((day.station, day.date)) }
-
-    if not before.has(key) and reached.get(key.0) is some(last) and key.1 <= last < today {
-      days.push(RevisedDay { station: key.0, date: key.1, before: none, after: row })
-    }
-  }
-
-  days
 }
