@@ -12,12 +12,14 @@ import system
 import time { Date }
 import ./calendar
 import ./daily
+import ./failures { Failure }
 import ./feed
 import ./folder { State }
 import ./history { History, is_recorded }
 import ./ledger { Ledger, rating_of }
 import ./rating { Rating, is_emptied }
 import ./rating_server
+import ./rebuilding { is_up_to_date, were_served }
 import ./report
 import ./screening { Fault }
 import ./station
@@ -31,22 +33,6 @@ type Command =
   | faults(folder: cli.File)   // print the sensors' faults, as of the last saved run
 
 Options is cli.Cli { command as "COMMAND" }
-
-// The ways that a run can fail. Each one holds the message for the user.
-type Failure =
-  | server(LogLine)
-  | bad_setting(LogLine)
-  | clock(LogLine)
-  | folder(LogLine)
-  | output(LogLine)
-
-table exit_code(failure: Failure) -> u8 {
-  :server(_)      => 1
-  :bad_setting(_) => 2
-  :clock(_)       => 2
-  :folder(_)      => 3
-  :output(_)      => 101  // As for any other output that's lost.
-}
 
 data Servers { levels: feed.Feed, ratings: rating_server.RatingServer }
 
@@ -100,7 +86,7 @@ fn catch_up(servers: Servers, edit state: State) -> Int {
 
   state.position = servers.levels.follow(state.position, edit state.ledger) catch e {
     fail match e {
-      feed.Replaced(_) => replaced_feed()
+      feed.Replaced(_) => failures.replaced_feed()
       error.Error(reason) => Failure.server("can't read the feed: {reason}")
     }
   }
@@ -110,13 +96,13 @@ fn catch_up(servers: Servers, edit state: State) -> Int {
   }
 
   missing = had_flows.filter(id => not ratings.has(id) and state.ledger.has_readings(id))
-  if not missing.is_empty() { fail short_list(missing) }
+  if not missing.is_empty() { fail failures.short_list(missing) }
 
   emptied = had_ratings.keys().filter(id => {
     not rating_of(ratings, id).keeps_some_of_each(had_ratings[id]) and state.ledger.has_readings(id)
   })
 
-  if not emptied.is_empty() { fail emptied_ratings(emptied, ratings) }
+  if not emptied.is_empty() { fail failures.emptied_ratings(emptied, ratings) }
 
   recomputed = state.ledger.settle(ratings)
   prove every served: Map<Text, Rating> {
@@ -138,40 +124,6 @@ spec fn must_be_listed(was: State, now: State, id: Text) -> Bool {
 spec fn is_in_use(was: State, now: State, id: Text) -> Bool {
   (any date: Date { was.has_published_row(id, date) })
     and any date: Date { not now.ledger.readings_on(id, date).is_empty() }
-}
-
-fn replaced_feed() -> Failure {
-  warning: LogLine = "days which the feed no longer has will be removed"
-  :server("the feed was replaced or rewound, so run a rebuild, but note that {warning}")
-}
-
-fn empty_feed() -> Failure {
-  :server("the feed has no changes, which would remove every published day: mend the feed")
-}
-
-fn short_list(missing: [Text]) -> Failure {
-  require not missing.is_empty()
-
-  count = system.unquoted_line(missing.size.with_noun("station"))
-  problem: LogLine =
-    "the rating server's list lacks {count} with published flows, such as {missing[0]}"
-  :server("{problem}: mend the server, or run `rebuild`, which accepts it and blanks those flows")
-}
-
-fn emptied_ratings(emptied: [Text], ratings: Map<Text, Rating>) -> Failure {
-  require not emptied.is_empty()
-
-  id = emptied[0]
-  count = system.unquoted_line(emptied.size.with_noun("station"))
-  problem: LogLine = "the rating server has lost all of the zeros or all of the tables of {count}"
-  example: LogLine = if ratings.has(id) { "{id}" } else { "{id}, which it doesn't list" }
-  advice: LogLine = "mend the server, or run `rebuild`, which accepts it and changes those rows"
-  :server("{problem} with published rows, such as {example}: {advice}")
-}
-
-fn clock_set_back(today: Date, last_run: Date) -> Failure {
-  problem: LogLine = "today is {today} in UTC-4, but the last saved run was on {last_run}"
-  :clock("{problem}: mend the clock, or run `rebuild` if the saved date is the wrong one")
 }
 
 type Mode = update | rebuild
@@ -329,13 +281,13 @@ fn run(mode: Mode, path: Path) {
   // from what the feed held once it had ended.
   today = calendar.date_of(Clock.now())
   if mode is :update and state.run_date is some(last_run) and today < last_run {
-    fail clock_set_back(today, last_run)
+    fail failures.clock_set_back(today, last_run)
   }
 
   before = state.published_rows()
   if mode is :rebuild { state = State { ..State.new(), history: state.history } }
   recomputed = catch_up(servers, edit state)
-  if state.position.sequence == 0 and not before.is_empty() { fail empty_feed() }
+  if state.position.sequence == 0 and not before.is_empty() { fail failures.empty_feed() }
 
   state.run_date = today
   after = state.published_rows()
@@ -380,45 +332,8 @@ fn carry_out(command: Command) {
 fn main() -> u8 {
   options = cli.read<Options>("riverflow") catch e { return cli.report(e) }
   carry_out(options.command) catch failure {
-    message = match failure {
-      :server(line) | :bad_setting(line) | :clock(line) | :folder(line) | :output(line) => line
-    }
-
-    return io.report(exit_code(failure), "riverflow: {message}")
+    return io.report(failures.exit_code(failure), "riverflow: {failure.message()}")
   }
 
   0
-}
-
-// ## Updating gives the same rows and faults as rebuilding
-// A new state follows any log, and `run` only publishes one that follows it and is up to date. So
-// by this lemma, it makes no difference how many runs it took to reach a place in the feed.
-
-spec fn were_served(log: [feed.Entry], ratings: Map<Text, Rating>) -> Bool {
-  feed.was_served(log) and rating_server.was_served(ratings)
-}
-
-spec fn is_up_to_date(state: State, log: [feed.Entry], ratings: Map<Text, Rating>) -> Bool {
-  state.follows(log) and state.ledger.is_settled(ratings)
-}
-
-pub proof fn updating_matches_rebuilding(
-  updated: State,
-  rebuilt: State,
-  log: [feed.Entry],
-  ratings: Map<Text, Rating>,
-) {
-  require is_up_to_date(updated, log, ratings), is_up_to_date(rebuilt, log, ratings)
-  require updated.position.sequence == rebuilt.position.sequence
-  claim updated.ledger.rows() == rebuilt.ledger.rows()
-  claim if updated.run_date == rebuilt.run_date {
-    updated.published_rows() == rebuilt.published_rows()
-  }
-
-  claim every id: Text, fault: Fault {
-    updated.ledger.has_fault(id, fault) == rebuilt.ledger.has_fault(id, fault)
-  }
-
-  feed.same_log_gives_same_readings(updated.ledger, rebuilt.ledger, log, updated.position.sequence)
-  ledger.same_readings_give_same_rows(updated.ledger, rebuilt.ledger, ratings)
 }
