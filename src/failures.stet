@@ -1,7 +1,7 @@
 // The ways that a command can fail, with their exit codes and the wording of each refusal.
 import system
 import time { Date }
-import ./rating { Rating }
+import ./lost_ratings { Loss }
 
 // Each case holds the message for the user.
 pub type Failure =
@@ -39,7 +39,16 @@ pub fn empty_feed() -> Failure {
   :server("the feed has no changes, which would remove every published day: mend the feed")
 }
 
-pub fn short_list(missing: [Text]) -> Failure {
+// If any unlisted station has published flows, the message counts just those. Otherwise it counts
+// every station that has lost its rating.
+pub fn ratings_lost(lost: Map<Text, Loss>) -> Failure {
+  require not lost.is_empty()
+
+  missing = lost.keys().filter(id => lost[id] is :unlisted_with_flows)
+  if missing.is_empty() { emptied_ratings(lost) } else { short_list(missing) }
+}
+
+fn short_list(missing: [Text]) -> Failure {
   require not missing.is_empty()
 
   count = system.unquoted_line(missing.size.with_noun("station"))
@@ -48,13 +57,13 @@ pub fn short_list(missing: [Text]) -> Failure {
   :server("{problem}: mend the server, or run `rebuild`, which accepts it and blanks those flows")
 }
 
-pub fn emptied_ratings(emptied: [Text], ratings: Map<Text, Rating>) -> Failure {
-  require not emptied.is_empty()
+fn emptied_ratings(lost: Map<Text, Loss>) -> Failure {
+  require not lost.is_empty()
 
-  id = emptied[0]
-  count = system.unquoted_line(emptied.size.with_noun("station"))
+  id = lost.keys()[0]
+  count = system.unquoted_line(lost.size.with_noun("station"))
   problem: LogLine = "the rating server has lost all of the zeros or all of the tables of {count}"
-  example: LogLine = if ratings.has(id) { "{id}" } else { "{id}, which it doesn't list" }
+  example: LogLine = if lost[id] is :emptied { "{id}" } else { "{id}, which it doesn't list" }
   advice: LogLine = "mend the server, or run `rebuild`, which accepts it and changes those rows"
   :server("{problem} with published rows, such as {example}: {advice}")
 }

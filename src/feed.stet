@@ -4,7 +4,7 @@ import json { Json }
 import system
 import time { Date }
 import ./calendar
-import ./ledger { Change, Ledger, have_same_readings, is_applied }
+import ./ledger { Change, Ledger, have_same_ratings, have_same_readings, is_applied }
 import ./rating { Meters }
 import ./readings { Reading, Source, same_members_are_equal }
 import ./rounding { Rounded }
@@ -62,6 +62,7 @@ pub fn Feed.follow(self, start: Position, edit ledger: Ledger) -> Position {
   claim if succeeds { (result.sequence == 0) == was_empty() }
 
   claim if (old ledger).is_sound() { ledger.is_sound() }
+  claim have_same_ratings(old ledger, ledger)
 
   var position = start
   goal = @read_page(edit position, edit ledger)
@@ -154,6 +155,7 @@ fn Page.apply(self, after: Sequence, edit ledger: Ledger) -> Sequence {
   }
 
   claim if (old ledger).is_sound() { ledger.is_sound() }
+  claim have_same_ratings(old ledger, ledger)
 
   var last = after
   for at, entry in @changes {

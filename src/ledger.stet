@@ -38,6 +38,10 @@ pub spec fn Ledger.row_on(self, id: Text, date: Date) -> Row? {
   if @stations.get(id) is some(found) { found.row_on(date) } else { none }
 }
 
+pub spec fn Ledger.has_flow_on(self, id: Text, date: Date) -> Bool {
+  @row_on(id, date)?.outcome is some(:flow(_, _))
+}
+
 // The rating that a station's rows were worked out with.
 pub spec fn Ledger.rating_for(self, id: Text) -> Rating {
   @stations.get(id)?.rating else Rating.empty()
@@ -65,36 +69,11 @@ pub fn Ledger.station_ids(self) -> List<Text> {
   @stations.keys()
 }
 
-pub spec fn Ledger.has_flow_on(self, id: Text, date: Date) -> Bool {
-  @row_on(id, date)?.outcome is some(:flow(_, _))
-}
+// The rating that a station was last settled with. Changes from the feed leave it alone.
+pub fn Ledger.last_rating(self, id: Text) -> Rating {
+  claim result == @rating_for(id)
 
-pub fn Ledger.ids_with_flows(self, run_date: Date?) -> List<Text> {
-  claim every id: Text {
-    result.has(id) == any date: Date {
-      not calendar.is_held(date, run_date) and @has_flow_on(id, date)
-    }
-  }
-
-  @stations.keys().filter(id => @stations[id].has_flows(run_date))
-}
-
-// Each station that has a row which isn't held back, with the rating that gave it.
-pub fn Ledger.published_ratings(self, run_date: Date?) -> Map<Text, Rating> {
-  claim every id: Text {
-    result.has(id) == any date: Date {
-      not calendar.is_held(date, run_date) and @row_on(id, date) is not none
-    }
-  }
-
-  claim every id, found in result { found == @rating_for(id) }
-
-  var ratings = Map<Text, Rating>()
-  for id, each in @stations {
-    if each.has_rows(run_date) { ratings[id] = each.rating }
-  }
-
-  ratings
+  if @stations.get(id) is some(found) { found.rating } else { Rating.empty() }
 }
 
 pub fn Ledger.has_readings(self, id: Text) -> Bool {
@@ -122,6 +101,7 @@ pub spec fn is_applied(was: Ledger, now: Ledger, change: Change) -> Bool {
 
 pub fn Ledger.apply(edit self, change: Change) {
   claim is_applied(old self, self, change)
+  claim have_same_ratings(old self, self)
   claim every id: Text, date: Date {
     if id != change.station or date != change.when.date {
       @row_on(id, date) == (old self).row_on(id, date)
@@ -234,6 +214,10 @@ pub fn Ledger.faults_of(self, id: Text) -> List<Fault> {
   claim every fault: Fault { result.has(fault) == @has_fault(id, fault) }
 
   if @stations.get(id) is some(found) { found.faults() } else { [] }
+}
+
+pub spec fn have_same_ratings(a: Ledger, b: Ledger) -> Bool {
+  every id: Text { a.rating_for(id) == b.rating_for(id) }
 }
 
 pub spec fn have_same_readings(a: Ledger, b: Ledger) -> Bool {

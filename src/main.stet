@@ -16,7 +16,8 @@ import ./failures { Failure }
 import ./feed
 import ./folder { State }
 import ./history { History, is_recorded }
-import ./ledger { Ledger, rating_of }
+import ./ledger { Ledger, Rows, rating_of }
+import ./lost_ratings
 import ./rating { Rating, is_emptied }
 import ./rating_server
 import ./rebuilding { is_up_to_date, were_served }
@@ -42,8 +43,11 @@ fn configured_servers() -> Servers {
   Servers { levels: feed.at(levels), ratings: rating_server.at(ratings) }
 }
 
-// Applies all that's new on both servers, and returns how many days that recomputed.
-fn catch_up(servers: Servers, edit state: State) -> Int {
+// Applies all that's new on both servers, and returns how many days that recomputed. It's given the
+// rows that the state had published, since a change clears its day's row.
+fn catch_up(servers: Servers, edit state: State, published: Rows) -> Int {
+  proved require published == state.published_rows()
+
   claim every log: List<feed.Entry>, served: Map<Text, Rating> {
     if succeeds and were_served(log, served) and (old state).follows(log) {
       is_up_to_date(state, log, served)
@@ -79,11 +83,6 @@ fn catch_up(servers: Servers, edit state: State) -> Int {
     }
   }
 
-  // These come first, since a change clears its day's row. A rebuild begins with no rows, so it
-  // accepts any list and any rating.
-  had_flows = state.ledger.ids_with_flows(state.run_date)
-  had_ratings = state.ledger.published_ratings(state.run_date)
-
   state.position = servers.levels.follow(state.position, edit state.ledger) catch e {
     fail match e {
       feed.Replaced(_) => failures.replaced_feed()
@@ -95,14 +94,8 @@ fn catch_up(servers: Servers, edit state: State) -> Int {
     fail Failure.server("can't get the ratings: {e}")
   }
 
-  missing = had_flows.filter(id => not ratings.has(id) and state.ledger.has_readings(id))
-  if not missing.is_empty() { fail failures.short_list(missing) }
-
-  emptied = had_ratings.keys().filter(id => {
-    not rating_of(ratings, id).keeps_some_of_each(had_ratings[id]) and state.ledger.has_readings(id)
-  })
-
-  if not emptied.is_empty() { fail failures.emptied_ratings(emptied, ratings) }
+  lost = lost_ratings.find(published, state.ledger, ratings)
+  if not lost.is_empty() { fail failures.ratings_lost(lost) }
 
   recomputed = state.ledger.settle(ratings)
   prove every served: Map<Text, Rating> {
@@ -285,8 +278,15 @@ fn run(mode: Mode, path: Path) {
   }
 
   before = state.published_rows()
-  if mode is :rebuild { state = State { ..State.new(), history: state.history } }
-  recomputed = catch_up(servers, edit state)
+  recomputed = match mode {
+    :update => catch_up(servers, edit state, before)
+    :rebuild => {
+      // It begins with no rows, so it accepts any list and any rating.
+      state = State { ..State.new(), history: state.history }
+      catch_up(servers, edit state, state.published_rows())
+    }
+  }
+
   if state.position.sequence == 0 and not before.is_empty() { fail failures.empty_feed() }
 
   state.run_date = today

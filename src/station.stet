@@ -1,7 +1,7 @@
 // One station's days. Each keeps its row until a correction makes it stale.
 import bytes { Bytes }
 import time { Date }
-import ./calendar { LocalTime, is_held }
+import ./calendar { LocalTime }
 import ./daily { Row }
 import ./rating { Meters, Rating, have_same_in_force }
 import ./readings { Reading, Readings, Source, is_in_order, is_only_change }
@@ -116,22 +116,6 @@ pub fn Station.new() -> Station {
   claim result.is_sound() and result.days.is_empty()
 
   Station { rating: Rating.empty(), days: Map() }
-}
-
-// Whether a day that isn't held back has a flow.
-pub fn Station.has_flows(self, run_date: Date?) -> Bool {
-  claim result == any date: Date {
-    not is_held(date, run_date) and @row_on(date)?.outcome is some(:flow(_, _))
-  }
-
-  @days.any((date, day) => not is_held(date, run_date) and day.row?.outcome is some(:flow(_, _)))
-}
-
-// Whether a day that isn't held back has a row, with or without a flow.
-pub fn Station.has_rows(self, run_date: Date?) -> Bool {
-  claim result == any date: Date { not is_held(date, run_date) and @row_on(date) is not none }
-
-  @days.any((date, day) => not is_held(date, run_date) and day.row is not none)
 }
 
 // A day whose last reading was withdrawn is still there until the next refresh.
