@@ -17,6 +17,9 @@ pub type Sequence = Int where it >= 0
 // How far a feed has been read. Its name is none until it has answered once.
 pub data Position { feed: Text? = none, sequence: Sequence = 0 }
 
+// Changes are numbered from 1, so only an empty feed is still here once it has been followed.
+pub fn Position.is_at_start(self) -> Bool { @sequence == 0 }
+
 // The feed isn't the one that the position refers to, so its numbers can't be trusted.
 pub data Replaced {}
 

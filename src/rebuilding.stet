@@ -1,6 +1,6 @@
 // Updating gives the same rows and faults as rebuilding.
 //
-// A new state follows any log, and `run` only publishes one that follows it and is up to date. So
+// A new state follows any log, and a run only publishes one that follows it and is up to date. So
 // by this lemma, it makes no difference how many runs it took to reach a place in the feed.
 import ./feed
 import ./folder { State }
