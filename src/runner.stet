@@ -1,4 +1,6 @@
-// What a run of `update` or `rebuild` does.
+// What a run of `update` or `rebuild` does. runner_rules.stet defines the terms in its claims.
+part runner_rules
+
 import error
 import settings
 import time { Date }
@@ -19,150 +21,42 @@ pub type Mode = update | rebuild
 
 data Servers { levels: feed.Feed, ratings: rating_server.RatingServer }
 
+// Loads the folder's state, catches up with both servers, lists the days that this revises, and
+// publishes those that have ended.
 pub fn run(mode: Mode, path: Path) {
-  // Nothing is published unless both servers were read in full and the revisions were recorded.
-  claim before folder.publish(_, _) {
-    feed.Feed.follow returned _
-      and rating_server.RatingServer.ratings returned _
-      and Ledger.settle returned _
-      and History.record returned _
-  }
-
-  // A run that fails on either server changes no file.
-  claim if fails Failure.server(_) { folder.publish never called }
-
-  // The clock is only refused if it's behind the saved date, and then no server is asked and no
-  // file changes.
-  claim if fails Failure.clock(_) {
-    mode is :update
-      and (last folder.load returned saved
-        and last calendar.date_of returned today
-        and saved.run_date is some(last_run)
-        and today < last_run)
-      and catch_up never called
-      and folder.publish never called
-  }
-
-  // A run that succeeds has published, even with nothing new, so it finishes one that was cut
-  // short.
-  claim if succeeds { folder.publish returned _ }
-
-  // The state is only read once the folder is locked.
+  // The folder.
   claim before folder.load(loaded) { folder.lock(loaded) returned _ }
-
-  // The feed is followed from the saved position, and the one that it reaches is what's saved.
-  claim before feed.Feed.follow(_, start, _) {
-    mode is :rebuild or (last folder.load returned saved and start == saved.position)
-  }
-
-  claim before folder.publish(_, state) {
-    last feed.Feed.follow returned reached and state.position == reached
-  }
-
-  // What's published depends only on what the servers hold, whether it's an update or a rebuild.
-  claim before folder.publish(_, state) {
-    last folder.load returned saved and every log: List<feed.Entry>, served: Map<Text, Rating> {
-      if were_served(log, served) and (mode is :rebuild or saved.follows(log)) {
-        is_up_to_date(state, log, served)
-      }
-    }
-  }
-
-  // No row is published for a day that hasn't ended.
-  claim before folder.publish(_, state) {
-    last calendar.date_of(now) returned _
-      and every key, _ in state.published_rows() { calendar.has_ended(key.1, now) }
-  }
-
-  // Every day before today is published, with the row that all of its readings give.
-  claim before folder.publish(_, state) {
-    last calendar.date_of returned today and every id: Text, date: Date {
-      if date < today {
-        state.published_rows().get((id, date)) == state.ledger.row_on(id, date)
-      }
-    }
-  }
-
-  // Each run saves its date, and no update succeeds on a date before the saved one.
-  claim before folder.publish(_, state) {
-    last folder.load returned saved
-      and last calendar.date_of returned today
-      and state.run_date == today
-      and if mode is :update and saved.run_date is some(last_run) { last_run <= today }
-  }
-
-  // An update never takes out a published day that still has a row, unless it was published by a
-  // release that held nothing back.
-  claim before folder.publish(_, state) {
-    last folder.load returned saved
-      and if mode is :update and saved.run_date is not none {
-        every key, _ in saved.published_rows() {
-          state.published_rows().get(key) == state.ledger.row_on(key.0, key.1)
-        }
-      }
-  }
-
-  // The clock is read once the folder is locked, and before the feed.
-  claim before calendar.date_of(_) { folder.lock returned _ and feed.Feed.follow never called }
-
-  // The list of revised days is kept, and gets the changes from the saved rows to the new ones.
-  claim before folder.publish(_, state) {
-    last folder.load returned saved
-      and last calendar.date_of returned today
-      and is_recorded(
-        saved.history,
-        state.history,
-        saved.published_rows(),
-        state.published_rows(),
-        today,
-      )
-  }
-
-  // An update never changes a published row because its station has lost all of its zeros or all
-  // of its tables. If a published station has any row at all afterward, it has lost neither.
-  claim before folder.publish(_, state) {
-    mode is :rebuild
-      or (last folder.load returned saved and every key, _ in saved.published_rows() {
-        if any date: Date { state.ledger.row_on(key.0, date) is not none } {
-          not is_emptied(saved.ledger.rating_for(key.0), state.ledger.rating_for(key.0))
-        }
-      })
-  }
-
-  // An update never blanks a published flow because its station is missing from the list.
-  claim before folder.publish(_, state) {
-    mode is :rebuild
-      or (last folder.load returned saved and every served: Map<Text, Rating> {
-        if rating_server.was_served(served) {
-          every id: Text, date: Date {
-            if saved.has_published_flow(id, date) and state.ledger.row_on(id, date) is not none {
-              served.has(id)
-            }
-          }
-        }
-      })
-  }
-
-  // A feed with no changes never removes a published row, whichever command reads it.
-  claim before folder.publish(_, _) {
-    last folder.load returned saved and if feed.was_empty() { saved.published_rows().is_empty() }
-  }
-
-  // An update carries on from the saved rows, and never starts again.
-  claim before catch_up(_, state) {
-    mode is :rebuild or (last folder.load returned saved and identical(state, saved))
-  }
-
+  claim before folder.publish(_, _) { has_done_every_step() }
+  claim if fails Failure.server(_) { folder.publish never called }
+  claim if succeeds { folder.publish returned _ }  // So it finishes a run that was cut short.
   claim never uses files except [folder.lock, folder.load, folder.publish]
 
-  // No day is worked out anywhere else, so the count that's printed is all of that work.
+  // The clock.
+  claim before calendar.date_of(_) { folder.lock returned _ and feed.Feed.follow never called }
+  claim if fails Failure.clock(_) { was_stopped_by_earlier_date(mode) }
+  claim before folder.publish(_, state) { is_dated_in_order(mode, state) }
+  claim before folder.publish(_, state) { publishes_only_ended_days(state) }
+  claim before folder.publish(_, state) { publishes_every_ended_day(state) }
+  claim before folder.publish(_, state) { holds_no_published_day_back(mode, state) }
+
+  // The servers.
+  claim before feed.Feed.follow(_, start, _) { mode is :rebuild or is_saved_position(start) }
+  claim before folder.publish(_, state) { is_reached_position(state.position) }
+  claim before folder.publish(_, state) { matches_the_servers(mode, state) }
+  claim never uses Ledger.apply except [feed.Feed.read_page]  // Readings only come from the feed.
+
+  // The rows that had been published.
+  claim before folder.publish(_, state) { lists_every_revision(state) }
+  claim before folder.publish(_, state) { mode is :rebuild or keeps_zeros_and_tables(state) }
+  claim before folder.publish(_, state) { mode is :rebuild or blanks_no_unlisted_flow(state) }
+  claim before folder.publish(_, _) { loses_no_row_to_an_empty_feed() }
+
+  // Recomputing. No day is worked out anywhere else, so the count that's printed is all that work.
+  claim before catch_up(_, state, _) { mode is :rebuild or is_saved_state(state) }
   claim never uses rating.Rating.convert except [daily.row]
   claim never uses daily.row except [station.Station.refresh]
   claim never uses station.Station.refresh except [Ledger.settle]
   claim Ledger.settle.calls.size <= 1
-
-  // Readings only ever come from the feed.
-  claim never uses Ledger.apply except [feed.Feed.read_page]
 
   servers = configured_servers() catch e { fail Failure.bad_setting("{e}") }
   _lock = folder.lock(path) catch e { fail Failure.folder("{e}") }
@@ -266,14 +160,4 @@ fn catch_up(servers: Servers, edit state: State, published: Rows) -> Int {
   }
 
   recomputed
-}
-
-spec fn must_be_listed(was: State, now: State, id: Text) -> Bool {
-  (any date: Date { was.has_published_flow(id, date) })
-    and any date: Date { not now.ledger.readings_on(id, date).is_empty() }
-}
-
-spec fn is_in_use(was: State, now: State, id: Text) -> Bool {
-  (any date: Date { was.has_published_row(id, date) })
-    and any date: Date { not now.ledger.readings_on(id, date).is_empty() }
 }
