@@ -45,11 +45,17 @@ pub spec fn State.has_published_flow(self, id: Text, date: Date) -> Bool {
   not calendar.is_held(date, @run_date) and @ledger.has_flow_on(id, date)
 }
 
-pub fn State.published_rows(self) -> Rows {
-  claim every id: Text, date: Date {
-    result.get((id, date))
+// Whether these are all of the ledger's rows that aren't held back, and no others.
+pub spec fn State.publishes(self, rows: Rows) -> Bool {
+  every id: Text, date: Date {
+    rows.get((id, date))
       == if calendar.is_held(date, @run_date) { none } else { @ledger.row_on(id, date) }
   }
+}
+
+// No other code decides which rows are published.
+pub fn State.published_rows(self) -> Rows {
+  claim @publishes(result)
 
   var rows = @ledger.rows()
   rows.retain((key, _) => not calendar.is_held(key.1, @run_date))

@@ -51,10 +51,8 @@ pub fn History.record(edit self, before: Rows, after: Rows, today: Date) -> Size
   days = changed_days(before, after) + late_days(before, after, progress)
   if not days.is_empty() { @revisions.push(Revision { made_on: today, days }) }
 
-  // A saved date moves backward here if it's held back, since it gives way to one that counts.
   advance_by_rows(edit progress, after, today)
-  for id, last in progress { @published_through[id] = last }
-
+  save_progress(edit @published_through, progress)
   days.size
 }
 
@@ -110,7 +108,14 @@ fn History.progress(self, published: Rows, today: Date) -> Progress {
   }
 
   var progress = Progress()
-  for id, date in @published_through { advance(edit progress, id, date, today) }
+  for id, date in @published_through {
+    invariant every other: Text, day: Date {
+      has_got_to(progress, other, day)
+        == (not _rest.has(other) and is_reached(@published_through, today, other, day))
+    }
+
+    advance(edit progress, id, date, today)
+  }
 
   // That's usually the answer. But only one date is saved for a station, which may now be held
   // back, and a later one that was held back then may have ended since. So look at every day that
@@ -149,6 +154,14 @@ fn advance_by_rows(edit progress: Progress, rows: Rows, today: Date) {
 
     advance(edit progress, id, date, today)
   }
+}
+
+// A saved date can move backward here, but only if it's held back. It then gives way to one that
+// counts, and `progress` finds it again among the published or removed days once it has ended.
+fn save_progress(edit saved: Map<Text, Date>, progress: Progress) {
+  claim every id: Text { saved.get(id) == (progress.get(id) else (old saved).get(id)) }
+
+  for id, last in progress { saved[id] = last }
 }
 
 fn removed_rows(revisions: [Revision]) -> Rows {

@@ -42,6 +42,16 @@ fn stations_in(rows: Rows) -> Map<Text, Bool> {
 
   var stations = Map<Text, Bool>()
   for (id, _), row in rows {
+    invariant every other: Text {
+      stations.has(other) == any key, _ in rows { not _rest.has(key) and key.0 == other }
+    }
+
+    invariant every other: Text {
+      (stations.get(other) == true) == any key, done in rows {
+        not _rest.has(key) and key.0 == other and done.outcome is :flow(_, _)
+      }
+    }
+
     edit any_flow = stations.get_or_insert(id, false)
     if row.outcome is :flow(_, _) { any_flow = true }
   }
@@ -49,10 +59,10 @@ fn stations_in(rows: Rows) -> Map<Text, Bool> {
   stations
 }
 
-spec fn has_row(rows: Rows, id: Text) -> Bool {
+pub spec fn has_row(rows: Rows, id: Text) -> Bool {
   any key, _ in rows { key.0 == id }
 }
 
-spec fn has_flow(rows: Rows, id: Text) -> Bool {
+pub spec fn has_flow(rows: Rows, id: Text) -> Bool {
   any key, row in rows { key.0 == id and row.outcome is :flow(_, _) }
 }

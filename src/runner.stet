@@ -99,7 +99,7 @@ fn configured_servers() -> Servers {
 // Applies all that's new on both servers, and returns how many days that recomputed. It's given the
 // rows that the state had published, since a change clears its day's row.
 fn catch_up(servers: Servers, edit state: State, published: Rows) -> Int {
-  proved require published == state.published_rows()
+  proved require state.publishes(published)
 
   claim every log: List<feed.Entry>, served: Map<Text, Rating> {
     if succeeds and were_served(log, served) and (old state).follows(log) {
@@ -148,6 +148,7 @@ fn catch_up(servers: Servers, edit state: State, published: Rows) -> Int {
   }
 
   lost = lost_ratings.find(published, state.ledger, ratings)
+  proof published_rows_show_stations(old state, published)
   if not lost.is_empty() { fail failures.ratings_lost(lost) }
 
   recomputed = state.ledger.settle(ratings)

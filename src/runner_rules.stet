@@ -131,6 +131,26 @@ spec fn is_in_use(was: State, now: State, id: Text) -> Bool {
     and any date: Date { not now.ledger.readings_on(id, date).is_empty() }
 }
 
+// `lost_ratings.find` goes by the published rows, and the two terms above by the state.
+proof fn published_rows_show_stations(state: State, rows: Rows) {
+  require state.publishes(rows)
+  claim every id: Text {
+    lost_ratings.has_row(rows, id) == any date: Date { state.has_published_row(id, date) }
+  }
+
+  claim every id: Text {
+    lost_ratings.has_flow(rows, id) == any date: Date { state.has_published_flow(id, date) }
+  }
+
+  prove every id: Text, date: Date {
+    if state.has_published_row(id, date) { rows.get((id, date)) == state.ledger.row_on(id, date) }
+  }
+
+  prove every key, row in rows {
+    state.has_published_row(key.0, key.1) and state.ledger.row_on(key.0, key.1) == row
+  }
+}
+
 // ## Recomputing
 
 // An update carries on from the saved rows, and never starts again.
