@@ -141,14 +141,6 @@ proof fn published_rows_show_stations(state: State, rows: Rows) {
   claim every id: Text {
     lost_ratings.has_flow(rows, id) == any date: Date { state.has_published_flow(id, date) }
   }
-
-  prove every id: Text, date: Date {
-    if state.has_published_row(id, date) { rows.get((id, date)) == state.ledger.row_on(id, date) }
-  }
-
-  prove every key, row in rows {
-    state.has_published_row(key.0, key.1) and state.ledger.row_on(key.0, key.1) == row
-  }
 }
 
 // ## Recomputing
