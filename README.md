@@ -1,59 +1,112 @@
 # riverflow
 
-Turns revised river gauge readings into daily flows. It follows a feed of levels, converts each one
-with the gauge zero and rating table that were in force when it was taken, checks each sensor
-against the observer, and recomputes only the days that corrections affect.
+An Amazon monitoring team measures how high its rivers are, but its users need to know how much
+water flows past. riverflow turns the team's gauge readings into a flow for each station and day.
+When a reading is corrected or withdrawn, it recomputes only the days that are affected, and lists
+those that changed.
 
-## Running it
-Build it with `stet build`, which writes tmp/main. To try it on made-up readings:
+A reading is a **level** on a gauge, taken by an automatic sensor or by hand. Two things turn it
+into a flow:
+- The **gauge zero** is the elevation of the gauge's 0 mark. Adding it to the level gives the
+  river's **height**. A station gets a new zero when its gauge is moved.
+- The **rating table** says how much water flows at each of several heights. A station gets a new
+  table when its riverbed shifts.
 
-    python3 test/servers.py 8080 & sleep 1
-    export LEVELS_URL=http://127.0.0.1:8080 RATINGS_URL=http://127.0.0.1:8080
-    tmp/main update tmp/flows     # days: 6, recomputed: 6, revised: 0
-    tmp/main update tmp/flows     # days: 6, recomputed: 0, revised: 0
-    tmp/main rebuild tmp/flows    # days: 6, recomputed: 6, revised: 0
-    tmp/main faults tmp/flows     # station,time,fault,sensor_level,hand_level
-    cat tmp/flows/flows.csv
+The readings come from one server, the **feed**, and the zeros and tables from another, the **rating
+server**. Each reading uses the zero and the table that were in force when it was taken.
 
-`update` reads what's new, and suits a scheduled job. `rebuild` reads the whole feed and computes
-every day again. Both keep the list of revised days. The exit code is 1 if a server fails or sends
-something unusable, 2 for a wrong argument, setting or clock, and 3 for a problem with the folder.
+## Try it
+In this folder, build the program, and start a stand-in for both servers, which stops after ten
+minutes. You need Stet, Python 3 and curl.
 
-In the summary, `days` counts the published rows, and `recomputed` includes days that are held back.
+```sh
+stet build
+python3 test/servers.py 8080 & sleep 1
+export LEVELS_URL=http://127.0.0.1:8080 RATINGS_URL=http://127.0.0.1:8080
+```
 
-The whole record is held in memory. With 14 million readings (40 stations for 10 years), an update
-took 2 s, or 3 s with a sensor at each station and two checks a day. No run needed more than 700 MB.
+The stand-in has one station, whose zero is at 10 m, and whose table goes from no flow at 10 m to
+1,000 m³/s at 20 m. Publish its flows in a new folder:
 
-## When a run refuses, or waits
-A refused run changes no file, so nothing is listed as revised once the cause is mended.
+```sh
+tmp/main update tmp/flows
+cat tmp/flows/flows.csv
+```
+```text
+days: 3, recomputed: 3, revised: 0
+station,date,flow_m3s,quality,source
+obidos,2026-03-01,500.000,fair,automatic
+obidos,2026-03-02,600.000,fair,manual
+obidos,2026-03-03,,above_table,automatic
+```
 
-- **A station has lost its zeros or its tables.** `update` exits with 1 if a station has a published
-  row, with or without a flow, still has a reading, and now has no zeros where the last saved run
-  had some, or no tables where it had some. A station that's off the list has neither. Mend the
-  server, or run `rebuild`, which accepts any list and any empty rating. That's the way to retire a
-  station. Its days are then flagged `no_zero`, like those of any other station that isn't listed.
-- **The clock has gone back.** `update` exits with 2, before it asks either server, if today's date
-  in UTC-4 is before that of the last saved run. An earlier hour of the same date is fine, and so is
-  a folder from a release that saved no date. Mend the clock, or run `rebuild` if the saved date is
-  the wrong one.
-- **The feed is empty.** `rebuild` exits with 1 if the feed has no changes at all and the folder has
-  a published row. So does `update`.
+The level on March 1 was 5 m, so the height was 15 m, which is halfway up the table. On March 3 it
+was 12 m, which is beyond the table, so that day is flagged and has no flow. Now correct that
+reading to 7 m, and update again. Your `revised_on` will be today's date.
 
-**A rate limit makes a run slower,** and doesn't alter what it publishes. After a 429, the run waits
-a second, or longer if `Retry-After` says so, and asks again. That gets it through either server at
-2 requests a second. If a request still gets 429 after about four minutes, the run exits with 1.
+```sh
+curl -s $LEVELS_URL/changes -d '{"type": "reading", "station": "obidos",
+  "time": "2026-03-03T12:00:00-04:00", "source": "automatic", "level": 7}'
+tmp/main update tmp/flows
+cat tmp/flows/revised.csv
+```
+```text
+days: 3, recomputed: 1, revised: 1
+revision,revised_on,station,date,old_flow_m3s,old_quality,old_source,flow_m3s,quality,source
+1,2027-01-07,obidos,2026-03-03,,above_table,automatic,700.000,fair,automatic
+```
+
+## What's proved, and what's only tested
+Stet's compiler proves these for every input. The proofs begin once the servers' answers have been
+read and rounded, and end with the rows that a run works out. They don't rule out a panic, or
+running out of memory.
+
+- Each reading is converted with the zero and the table that were in force, or is flagged if one is
+  missing. A day with a height beyond its table never gets an ordinary flow.
+- Each day's flow, quality and source are as "What it publishes" says. Readings are set aside, and
+  faults are found, exactly as "Checking the sensors" says.
+- Each change is applied once and in order, and alters only the reading that it names. A run that
+  succeeds has reached the feed's `latest`.
+- **Updating gives the same rows and faults as rebuilding,** from the same changes and ratings on
+  the same date, and every ended day with readings is published. This assumes that the feed keeps
+  its history and skips no change, and that this release began or rebuilt the folder from that feed.
+- No day is published before it has ended.
+- A day is only recomputed if its readings changed, or one of them has another zero or table, or was
+  set aside or brought back. `recomputed` counts just those days.
+- A run keeps the earlier revised days, and adds just those that changed, disappeared or came late,
+  with their true old and new values.
+- A run saves nothing if either server fails, or in the three cases under "When a run refuses". It
+  saves the state first, then the revised days, and the flows last.
+
+These are only tested, by examples, a slow model and simulated failures:
+- **The servers' JSON is read correctly,** from the right addresses. Its numbers are rounded as
+  described, and a good answer is accepted.
+- **The CSV files and `faults` show just what was worked out,** in order. The files' names, the
+  summary line, the messages and the exit codes are right.
+- A day begins at midnight in Amazon Time, and a run's date comes from the machine's clock.
+- An update asks only for new changes, and a run gets through a rate limit.
+- A folder from an earlier release carries on.
+- A crash, a power cut or a second run at the same time loses nothing, and leaves flows.csv whole.
+
+Every run checks the feed's name and order, the rules for a rating and the state's checksum, and
+that revised.csv keeps every line that it had.
+
+## Commands
+| Command | What it does |
+|-|-|
+| `update FOLDER` | It reads what's new, and suits a scheduled job. |
+| `rebuild FOLDER` | It reads the whole feed, and computes every day again. |
+| `faults FOLDER` | It prints the sensors' faults as of the last saved run, and needs no server. |
+
+In the summary line, `days` counts the published rows, and `recomputed` includes days that are held
+back. The exit code is 1 if a server fails or sends something unusable, 2 for a wrong argument,
+setting or clock, and 3 for a problem with the folder. `faults` exits with 0 whether or not there
+are faults, with 3 if there's no saved run, and with 101 if it can't print, or 141 for a closed pipe.
 
 ## What it publishes
-**A day appears once it has ended,** at midnight in Amazon Time (UTC-4) by the machine's clock. The
-first `update` or `rebuild` after that publishes it, even if the servers have nothing new. That's
-news, and only a change after that is a revision. Today and any later day are held back, with or
-without a flow. They have no row, aren't listed as revised, and make no earlier day late. Their
-readings are kept and take part in checks at once, so they can revise earlier days, and `faults`
-shows them.
-
-**flows.csv** has a line for each station and ended day that has readings: `station`, `date`,
-`flow_m3s`, `quality` and `source` (`automatic`, `manual` or `mixed`). The flow is the mean of the
-readings' flows, each weighted by the part of the day that's nearest to it.
+**flows.csv** has a row for each station and day with readings. The flow is the mean of the
+readings' flows, each weighted by the part of the day that's nearest to it, to the nearest liter a
+second. The source is `automatic`, `manual` or `mixed`.
 
 | Quality | Meaning | Has a flow |
 |-|-|-|
@@ -65,19 +118,24 @@ readings' flows, each weighted by the part of the day that's nearest to it.
 | `above_table`, `below_table` | A height was beyond the table's range | no |
 | `no_zero`, `no_table` | A reading had no gauge zero, or no table, in force | no |
 
-**revised.csv** lists each published day that changed or was removed, and each day that was filled
-in late, with its old and new values. It only grows. Each run that revises something gets the next
-`revision` number, so a user can pick up from the last one that they saw. Edit only a copy, since a
-run refuses to overwrite lines that it didn't write.
+The last four are flags, and a day with several shows the one that comes first here.
 
-**state.bin** is the program's own, and needn't be published. Back up and restore the whole
-folder together. A folder from an earlier release carries on without a rebuild. If that release had
-published a day that still hasn't ended, the first run takes it out and lists it as removed, and
-it's listed again when it's back.
+A day is **held back** until it has ended, at midnight in Amazon Time (UTC-4). The first run after
+that publishes it, even if the servers have nothing new, and that isn't a revision. A held day's
+readings take part in checks at once, so they can revise earlier days, and `faults` shows them.
+
+**revised.csv** lists each published day that changed or was removed, and each that was filled in
+late. A day is late if its station had already published that date, or a later one that has ended,
+even one that has since been removed. The list only grows. Each run that revises something gets the
+next `revision` number, so a user can pick up from the last one that they saw. Edit only a copy.
+
+**state.bin** is the program's own, and needn't be published. Back up and restore the whole folder
+together. A folder from an earlier release needs no rebuild, though a day that it published early is
+listed as removed, and again once it has ended.
 
 ## Checking the sensors
-If a station's rating lists sensors, each is judged alone, by the readings that were taken while it
-was in force. A reading with no sensor in force always counts.
+If the rating server lists sensors for a station, each is judged alone, by the readings that were
+taken while it was in force. A reading with no sensor in force always counts.
 
 1. An automatic reading whose level is below `lowest` or above `highest` is out of range, and is set
    aside.
@@ -90,35 +148,37 @@ was in force. A reading with no sensor in force always counts.
    or after its time did. This reaches across any number of days, but never to another sensor. It
    doesn't alter which readings the checks compare. It applies to a reading with no zero too.
 
-Hand readings are never set aside. **So an observer's slip sets a sound sensor aside, until it's
-corrected or withdrawn.**
+A reading that's set aside plays no part in its day's flow, gaps, flags or source, and a
+`sensor_fault` day's source is `automatic`. Hand readings are never set aside, so an observer's slip
+sets a sound sensor aside until it's corrected or withdrawn.
 
-A reading that's set aside plays no part in its day's flow, gaps, flags or source, even if it's
-beyond the table. A `sensor_fault` day's source is `automatic`. A correction, a withdrawal or a
-changed rating can set readings aside or bring them back, on other days too, and every row that
-changes is listed as revised.
-
-`faults FOLDER` prints each failed check and each reading out of range, as of the folder's last
-saved run. Lines go by station, time and then fault, and times are in UTC-4.
+`faults` prints each failed check and each reading out of range, by station, time and then fault.
 
     station,time,fault,sensor_level,hand_level
     obidos,2026-03-01T13:00:00-04:00,out_of_range,-9999.000,
     obidos,2026-03-04T12:00:00-04:00,disagrees,5.000,6.000
 
-It needs no server or setting, and creates and changes nothing. It exits with 0, faults or none, or
-with 3 if the folder has no saved run or a damaged one. If its output can't be written, it exits
-with 101, or with 141 for a closed pipe.
+## When a run refuses
+A refused run changes no file, so nothing is listed as revised once the cause is mended.
+
+- **A station has lost all of its zeros or all of its tables,** or is off the rating server's list
+  and so has lost both. `update` exits with 1 if that station has a published row, with or without a
+  flow, and still has a reading. To retire a station, run `rebuild`, which accepts the loss. An
+  unlisted station's days are flagged `no_zero`.
+- **The clock has gone back** to a date before the last saved run's. `update` exits with 2 before it
+  asks either server. Mend the clock, or run `rebuild` if the saved date is the wrong one.
+- **The feed has no changes at all,** and the folder has a published row. Both commands exit with 1.
 
 ## What the servers send
 Times are RFC 3339, with an offset. Lengths are in meters and flows in m³/s. Each is rounded to
-three decimal places by its digits as sent, with halves away from zero. From then on the rounded
-number is the number: for a table's range, for the checks on a rating, and for whether anything
-changed. A response may be up to 16 MB.
+three decimal places by its digits as sent, with halves away from zero, before it's checked,
+compared or used. A response may be up to 16 MB.
+
+After a 429, a run waits a second, or longer if `Retry-After` says so, and asks again. That gets it
+through a limit of 2 requests a second. It gives up on a request after about four minutes.
 
 `GET $LEVELS_URL/changes?after=0` gives a page of the changes after that number, in rising order.
-Numbers are 1 or more, and may have gaps. `latest` is the number of the feed's last change. If its
-history is ever rewritten or restored from a backup, `feed` has to change, and `update` then asks
-for a rebuild. That removes the days which the feed no longer has.
+Numbers are 1 or more, and may have gaps. `latest` is the number of the feed's last change.
 
     {"feed": "main", "latest": 2, "changes": [
       {"sequence": 1, "type": "reading", "station": "obidos", "time": "2026-03-01T07:00:00-04:00",
@@ -126,14 +186,14 @@ for a rebuild. That removes the days which the feed no longer has.
       {"sequence": 2, "type": "withdrawal", "station": "obidos", "time": "2026-03-01T07:00:00-04:00",
        "source": "manual"}]}
 
-A reading with the same station, time and source as an earlier one corrects it.
-
-An unreadable change stops every run until the feed mends it. The message gives the field at fault,
-and the change's number and station if they can be read, as in
-`change 58 (station obidos): level must be a number`.
+A reading with the same station, time and source as an earlier one corrects it. If the feed's
+history is ever rewritten or restored, `feed` has to change. `update` then asks for a rebuild, as it
+does if `latest` is behind the last change that it read. An unreadable change stops every run until
+it's mended, with a message such as `change 58 (station obidos): level must be a number`.
 
 `GET $RATINGS_URL/stations` gives `{"stations": ["obidos"]}`, and
-`GET $RATINGS_URL/rating?station=obidos` gives all of that station's zeros, tables and sensors:
+`GET $RATINGS_URL/rating?station=obidos` gives that station's **rating**, which is all of its zeros,
+tables and sensors:
 
     {"zeros": [
       {"from": "2020-01-01T00:00:00-04:00", "until": "2026-03-10T12:00:00-04:00", "elevation": 10},
@@ -144,123 +204,49 @@ and the change's number and station if they can be read, as in
      "sensors": [
       {"from": "2020-01-01T00:00:00-04:00", "lowest": -1, "highest": 15, "tolerance": 0.1}]}
 
-Each is in force from `from` until just before `until`, and periods can't overlap. A reading's height
-is its level plus the zero's elevation, and its flow is interpolated in a straight line between two
-points. A table needs two points or more, with heights that rise and flows that never fall.
+Each is in force from `from` until just before `until`, and periods can't overlap. A table needs two
+points or more, with heights that rise and flows that never fall. A flow is read from the straight
+line between two points, to the nearest liter a second.
 
 `sensors` may be left out. A sensor needs all three of its numbers, and none may be beyond 10,000
 either way. `lowest` can't exceed `highest`, and `tolerance` can't be negative.
 
 ## Limits
-- **The feed has to keep its promises.** It numbers its changes from 1, sends them in rising order,
-  and takes a new name if it's restored. If it doesn't, these go unnoticed:
-  - A change that's left out of a page, or that turns up after a higher number has been read, is
-    never asked for again.
-  - If the feed is restored under its old name, and is back at the number that the last run reached
-    before the next one begins, updates keep the lost changes and miss their replacements.
-  - A change that's numbered 0 is never asked for. It's refused if it's sent anyway.
+### Sensors
+- A sensor is trusted until a check fails. One that sticks after its last check gives plain flows
+  until the next, which revises them.
+- A real flood above `highest` is set aside and not flagged, so its day's screened flow comes from
+  the lower readings alone.
 
-  In the first two cases, updates differ from a rebuild with no warning, until you run `rebuild`.
-- **Unknown fields are ignored,** and so is a misspelt `until`. A last zero, table or sensor with
-  `to` in its place stays in force forever. A misspelt `sensors` leaves the station unchecked.
-- **A sensor is trusted until a check fails.** One that sticks after its last check gives plain
-  flows until the next, which revises them.
-- **A sensor's range has to cover the river's.** A real flood above `highest` is set aside and not
-  flagged, so its day's screened flow comes from the lower readings alone.
-- **Any other change to a rating is believed,** even one that leaves days uncovered or drops every
-  sensor. So is an empty rating for a station with no published row, whose days are then flagged.
-- **A feed with any change is believed.** If it's only partly restored, or has dropped its oldest
-  changes, `rebuild` removes the days that it lacks, and lists them.
-- **The machine's clock is otherwise trusted.** One that's ahead publishes a day early, and once
-  it's put right, `update` refuses until that date or a `rebuild`. A rebuild believes any clock, and
-  so does the first update of a folder with no saved date. One that's set back then takes published
-  days out again. They're listed as removed, and when they're back.
-- **The refusals go by state.bin.** They don't protect a flows.csv that's alone in its folder, or
-  the rows that were published since state.bin was backed up.
-- **Earlier releases can't read a folder that this one has saved,** and call it damaged. To go back,
+### Servers
+- A change that's left out of a page, or turns up after a higher number, is never asked for again.
+  Nor is a feed that's restored under its old name noticed, once it's back at the number that the
+  last run reached. In both cases, updates differ from a rebuild with no warning, until you run one.
+- A change that's numbered 0 is never asked for, and is refused if it's sent.
+- If a feed is only partly restored, or has dropped its oldest changes, `rebuild` removes the days
+  that it lacks.
+- A rating is believed even if it leaves days uncovered or drops every sensor.
+- Unknown fields are ignored. So a misspelt `until` leaves the last zero, table or sensor in force
+  forever, and a misspelt `sensors` leaves the station unchecked.
+- Station names are compared byte by byte, so "Ó" as one character and as an O with an accent make
+  two stations.
+
+### The folder and the machine
+- What counts as published goes by state.bin, in the proofs too. So the refusals don't protect a
+  flows.csv that's alone in its folder, or rows that are newer than a restored state.bin.
+- After the folder is restored or begun again, users must load flows.csv afresh, and nothing tells
+  them so. Revision numbers may be used again, and days since the backup can change unlisted.
+- Releases from before days were held back call this one's folder damaged. To go back to one,
   restore the folder too.
-- **A station's name needs one spelling,** on both servers, since names are compared byte by byte.
-  "Ó" as one character and as an O with an accent make two stations, and a withdrawal under one
-  does nothing to a reading under the other.
-- **After the folder is restored or begun again, users must load flows.csv afresh,** and nothing
-  tells them so. Revision numbers since the backup may be used again, and a day that was first
-  published since then can change without being listed.
+- A clock that's ahead publishes a day early, and once it's put right, `update` refuses until that
+  date or a rebuild. A rebuild believes any clock, and so does the first update of a folder from a
+  release that saved no date. A clock that's behind then holds published days back again, and
+  they're listed as they go and as they return.
+- The whole record is held in memory. With 14 million readings (40 stations for 10 years), an update
+  took 2 s, or 3 s with two checks a day at each station. No run needed more than 700 MB.
 
-## What's proved, and what's tested
-The proofs begin with the servers' answers, once they've been read and their numbers rounded. They
-end with the rows, revised days and faults that a run works out. **Reading the JSON and writing the
-CSV are only tested,** so it isn't proved that a file shows just what was worked out. The proofs
-don't rule out a panic or running out of memory.
-
-Proved, for every input:
-- **Converting.** A reading is converted with the zero and table in force when it was taken, to the
-  nearest liter a second. It's flagged `no_zero` exactly when no zero is in force, and `no_table`
-  exactly when only the table is missing.
-- **Setting readings aside.** Checks are made, and readings set aside, exactly as the four rules in
-  "Checking the sensors" say. A day's row comes from the readings that are kept. If any was set
-  aside, its flow has a screened label, and if all were, it's `sensor_fault`. No other day gets
-  those labels.
-- **Flags.** A day is never plain `good`, `fair` or `poor` if any of its readings was set aside or
-  was beyond its table. If a reading that's kept is flagged, its day has no flow, and shows the flag
-  that comes first in the table of qualities. Any other day with a kept reading has a flow.
-- **The daily flow** is the time-weighted mean of the kept readings, to the nearest liter a second,
-  and is never outside their least and greatest flows. Its quality and source are as described.
-- **Faults.** A station's faults are just its failed checks and its readings out of range. Each
-  reading that's set aside is a fault itself, or its sensor has a failed check. `faults` takes them
-  from state.bin, uses no network and only reads files.
-- **The feed.** Each change on a page is applied once, in order and as it was sent, and changes just
-  the reading that it names. A run that succeeds has reached a `latest` that the feed gave it, and
-  hasn't mixed the pages of feeds with different names. It saves that place and name.
-- **Updating gives the same rows and faults as rebuilding,** at the same place in the feed, with the
-  same ratings and on the same date. Both give just what the feed's readings and those ratings give,
-  and state.bin reads back as it was saved. This assumes two things:
-  - The feed keeps its history, and leaves no change out of a page.
-  - The folder was begun or rebuilt by this release, from that feed. Updates keep the rows that an
-    earlier release worked out, so an older folder is only covered after one `rebuild`.
-- **Holding back.** No run publishes a row for a day that hasn't ended. Every ended day that has
-  readings is published, with the row that all of them give, on the same two assumptions. A held day
-  is only listed as revised if it had been published.
-- **Lost zeros and tables.** An update only succeeds if each station that has a published row, and
-  still has a reading, has some zeros if it had some, and some tables if it had some. So it never
-  changes a published row because its station has lost all of either. Nor does it blank a published
-  flow because its station is off the list. Rows that a rebuild has held back again don't count as
-  published.
-- **The clock.** Each run saves its date, and no update succeeds on a date before the saved one. If
-  the folder has a saved date, an update never takes out a published day that still has a row. The
-  clock is refused for no other reason, and then no server is asked and nothing is saved.
-- **An empty feed.** If the folder has a published row, and the feed says that it has no changes,
-  neither command saves anything.
-- **Recomputing.** A day's row is only worked out again if a change altered its readings, or one of
-  them has another zero or table, or was set aside or brought back. That happens at most once in a
-  run, and `recomputed` counts just that work. It's only tested that an update reads just the new
-  changes, and doesn't begin the feed again.
-- **Revised days.** `update` and `rebuild` keep the earlier revisions. They add each published day
-  that changed or disappeared and each late day, once and with its true old and new values, and no
-  other. A day that appears is late if its station had already published that date, or a later one
-  that has ended. So a day that was removed is listed again when it's back.
-- **Publishing.** Nothing is saved unless both servers were read, and a run that fails on either
-  changes no file. The state is saved first, then the revised days, and then all of the flows at
-  once. A failed save stops the rest, and a run that succeeds has saved all three.
-
-Where these speak of what had been published, they go by state.bin. That's ahead of flows.csv if the
-last run was cut short, and behind it if state.bin came from a backup.
-
-Only tested, by examples, a plain model and simulated failures:
-- that the right addresses are requested, that their JSON is read correctly, and that a good answer
-  is accepted, even with a level that's too large to keep, a list that lacks only stations that
-  needn't be on it, or an empty rating or feed that may be empty;
-- that a run gets through a rate limit, and ends within five minutes if it gets nothing but 429;
-- that each number is rounded as described, so that extra decimal places give just what the rounded
-  value gives;
-- that a day begins at midnight in Amazon Time, and that the run's time comes from the clock, both
-  for a revision's date and for which days have ended;
-- that flows.csv, revised.csv and `faults` show every line once, in order and with the right cells,
-  including a blank flow for a flagged or `sensor_fault` day;
-- that a folder from an earlier release carries on;
-- the files' names, the summary line, the exit codes, and what a message says;
-- that a crash, a power cut or a second run at the same time loses nothing, and leaves flows.csv
-  with one whole update.
-
-Checked on every run: the feed's order and name, that its `latest` isn't behind the saved place, the
-rules for zeros, tables and sensors above, the state's checksum, and that revised.csv keeps every
-line that it had. "Limits" says what a feed can still get wrong unnoticed.
+## Working on it
+Start at `run` in src/runner.stet, which is one whole update. `stet prove` proves the claims, and
+`stet test --scripts` runs the tests. A module's own tests are beside it. Those in src/scenes/ run
+the whole program against fake servers, with a file for each subject, and their shared helpers and
+the slow model are in src/scenes/support/. The scripts in test/ run the built program.

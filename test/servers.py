@@ -1,6 +1,6 @@
 """Stand-ins for the feed and the rating server, with made-up readings.
 
-Run by itself, it serves a small sample on the port that's given, for ten minutes.
+Run by itself, it serves README.md's example on the port that's given, for ten minutes.
 """
 import datetime
 import http.server
@@ -86,6 +86,13 @@ def serve(network, port):
             self.end_headers()
             self.wfile.write(body.encode())
 
+        # Adds a change to the feed. The real feed needn't allow this.
+        def do_POST(self):
+            body = self.rfile.read(int(self.headers["Content-Length"]))
+            network.corrections.append(json.loads(body))
+            self.send_response(204)
+            self.end_headers()
+
         def log_message(self, *_):
             pass
 
@@ -93,6 +100,24 @@ def serve(network, port):
     threading.Thread(target=server.serve_forever, daemon=True).start()
 
 
+def example():
+    network = Network(station_count=0, day_count=0)
+    points = [{"height": 10, "flow": 0}, {"height": 20, "flow": 1000}]
+    network.ratings["obidos"] = {
+        "zeros": [{"from": START.isoformat(), "elevation": 10}],
+        "tables": [{"from": START.isoformat(), "points": points}],
+    }
+    for taken, source, level in [
+        ("2026-03-01T12:00:00-04:00", "automatic", 5),
+        ("2026-03-02T07:00:00-04:00", "manual", 5.5),
+        ("2026-03-02T17:00:00-04:00", "manual", 6.5),
+        ("2026-03-03T12:00:00-04:00", "automatic", 12),
+    ]:
+        reading = {"station": "obidos", "time": taken, "source": source, "level": level}
+        network.corrections.append({"type": "reading", **reading})
+    return network
+
+
 if __name__ == "__main__":
-    serve(Network(station_count=2, day_count=3), int(sys.argv[1]))
+    serve(example(), int(sys.argv[1]))
     time.sleep(600)
