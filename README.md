@@ -5,8 +5,8 @@ water flows past. riverflow turns the team's gauge readings into a flow for each
 When a reading is corrected or withdrawn, it recomputes only the days that are affected, and lists
 those that changed.
 
-A reading is a **level** on a gauge, taken by an automatic sensor or by hand. Two things turn it
-into a flow:
+A reading is a **level** on a gauge, taken by an automatic sensor or by hand by an observer. Two
+things turn it into a flow:
 - The **gauge zero** is the elevation of the gauge's 0 mark. Adding it to the level gives the
   river's **height**. A station gets a new zero when its gauge is moved.
 - The **rating table** says how much water flows at each of several heights. A station gets a new
@@ -101,7 +101,8 @@ that revised.csv keeps every line that it had.
 In the summary line, `days` counts the published rows, and `recomputed` includes days that are held
 back. The exit code is 1 if a server fails or sends something unusable, 2 for a wrong argument,
 setting or clock, and 3 for a problem with the folder. `faults` exits with 0 whether or not there
-are faults, with 3 if there's no saved run, and with 101 if it can't print, or 141 for a closed pipe.
+are faults, with 3 if there's no saved run, and with 101 if it can't print, or 141 for a closed
+pipe.
 
 ## What it publishes
 **flows.csv** has a row for each station and day with readings. The flow is the mean of the
@@ -215,6 +216,10 @@ either way. `lowest` can't exceed `highest`, and `tolerance` can't be negative.
 ### Sensors
 - A sensor is trusted until a check fails. One that sticks after its last check gives plain flows
   until the next, which revises them.
+- A sensor that never reads within 30 minutes of the observer is never checked, and nothing says so.
+- A failed check with no check before it reaches back over that sensor's whole record.
+- Each entry in `sensors` is a sensor of its own. So a new entry clears a fault from then on, even
+  if it only widens the range, or has the same numbers.
 - A real flood above `highest` is set aside and not flagged, so its day's screened flow comes from
   the lower readings alone.
 
@@ -222,6 +227,7 @@ either way. `lowest` can't exceed `highest`, and `tolerance` can't be negative.
 - A change that's left out of a page, or turns up after a higher number, is never asked for again.
   Nor is a feed that's restored under its old name noticed, once it's back at the number that the
   last run reached. In both cases, updates differ from a rebuild with no warning, until you run one.
+- One run against another feed of the same name can spoil the folder until a rebuild.
 - A change that's numbered 0 is never asked for, and is refused if it's sent.
 - If a feed is only partly restored, or has dropped its oldest changes, `rebuild` removes the days
   that it lacks.
@@ -234,8 +240,10 @@ either way. `lowest` can't exceed `highest`, and `tolerance` can't be negative.
 ### The folder and the machine
 - What counts as published goes by state.bin, in the proofs too. So the refusals don't protect a
   flows.csv that's alone in its folder, or rows that are newer than a restored state.bin.
+- Restoring state.bin alone can change a row with no line in revised.csv.
 - After the folder is restored or begun again, users must load flows.csv afresh, and nothing tells
   them so. Revision numbers may be used again, and days since the backup can change unlisted.
+- flows.csv can't be a link to another folder. A run then exits with 3, and leaves the old flows.
 - Releases from before days were held back call this one's folder damaged. To go back to one,
   restore the folder too.
 - A clock that's ahead publishes a day early, and once it's put right, `update` refuses until that
@@ -244,6 +252,7 @@ either way. `lowest` can't exceed `highest`, and `tolerance` can't be negative.
   they're listed as they go and as they return.
 - The whole record is held in memory. With 14 million readings (40 stations for 10 years), an update
   took 2 s, or 3 s with two checks a day at each station. No run needed more than 700 MB.
+- With a table of thousands of points, one new check can cost as much as recomputing its station.
 
 ## Working on it
 Start at `run` in src/runner.stet, which is one whole update. `stet prove` proves the claims, and
