@@ -62,7 +62,7 @@ read and rounded, and end with the rows that a run works out. They don't rule ou
 running out of memory.
 
 - Each reading is converted with the zero and the table that were in force, or is flagged if one is
-  missing. A day with a height beyond its table never gets an ordinary flow.
+  missing. A day with a height beyond its table is never plain `good`, `fair` or `poor`.
 - Each day's flow, quality and source are as "What it publishes" says. Readings are set aside, and
   faults are found, exactly as "Checking the sensors" says.
 - Each change is applied once and in order, and alters only the reading that it names. A run that
@@ -71,8 +71,8 @@ running out of memory.
   the same date, and every ended day with readings is published. This assumes that the feed keeps
   its history and skips no change, and that this release began or rebuilt the folder from that feed.
 - No day is published before it has ended.
-- A day is only recomputed if its readings changed, or one of them has another zero or table, or was
-  set aside or brought back. `recomputed` counts just those days.
+- An update only recomputes a day if its readings changed, or one of them has another zero or table,
+  or was set aside or brought back. `recomputed` counts just those days.
 - A run keeps the earlier revised days, and adds just those that changed, disappeared or came late,
   with their true old and new values.
 - A run saves nothing if either server fails, or in the three cases under "When a run refuses". It

@@ -23,7 +23,7 @@ pub data State {
 
 pub State is Bytes {
   is_saved = true
-  run_date as "held_from"
+  run_date as "held_from"  // This is its name in state.bin.
 }
 
 // Whether it has the log's readings up to its position, and no row that they wouldn't give.
